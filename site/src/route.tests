@@ -1,4 +1,4 @@
-fn over(upper: Size, under: Size) -> Crossing? { Crossing { upper, under } }
+import ./model { over }
 
 fn walk(cord: Size, plan: Plan) -> List<(Int, Int)> {
   trace(cord, plan).map(place => (place.lane, place.unit))
