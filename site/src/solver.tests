@@ -1,0 +1,40 @@
+import ./bridge { cords_from }
+import ./model { any_plan, choices, model_first_weak, over, small_bridge }
+
+// Tries every plan there is on the plain model.
+fn model_solutions(bridge: Bridge) -> List<Plan> {
+  var plans: List<Plan> = [[]]
+  for _ in 0..bridge.joint_count() {
+    plans = plans.flat_map(plan => choices(bridge).map(choice => plan + [choice]))
+    plans.retain(plan => count_crossings(plan) <= bridge.allowance)
+  }
+
+  plans.filter(plan => model_first_weak(bridge, plan) is none)
+}
+
+test "the search finds just the plans that pass the plain model" {
+  bridge = small_bridge(u32(each(0..60)))
+  expected = model_solutions(bridge)
+  expect solutions(bridge, bridge.allowance) == expected
+  expect fewest(bridge) == expected.map(plan => count_crossings(plan)).min()
+}
+
+test "hints lead from any cable to one that passes" (bridge_seed: u32, plan_seed: u32) {
+  bridge = small_bridge(bridge_seed)
+  var cable = Cable.of(bridge, any_plan(bridge, plan_seed)) else return
+  for _ in 0..bridge.joint_count() {
+    step = hint(cable) else break
+    expect cable.set(step.joint, step.crossing)
+  }
+
+  expect hint(cable) is none
+  expect (cable.verdict() == :passes) == (fewest(bridge) is not none)
+}
+
+test "a hint makes room before it adds a crossing" {
+  bridge = Bridge { cords: cords_from("31333 3333"), loads: [12, 12, 12, 12], allowance: 1 }
+  var cable = Cable.of(bridge, [none, none, over(0, 1)]) else panic("the plan doesn't fit")
+  expect hint(cable) == Hint { joint: 2, crossing: none }
+  expect cable.set(2, none)
+  expect hint(cable) == Hint { joint: 0, crossing: over(0, 1) }
+}
