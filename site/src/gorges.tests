@@ -1,0 +1,17 @@
+import ./model { model_first_weak }
+
+test "a gorge has the size of its grade, and needs just that many crossings" {
+  grade = each(Grade.all)
+  bridge = gorge(grade, each(1..=12))
+  expect (bridge.lane_count(), bridge.section_count()) == (grade.lanes, grade.sections)
+  expect bridge.allowance == grade.crossings + 1
+  expect solver.solutions(bridge, grade.crossings - 1).is_empty()
+
+  plan = solver.solutions(bridge, grade.crossings).first() else panic("there's no answer")
+  expect model_first_weak(bridge, plan) is none
+}
+
+test "a gorge's number always gives the same gorge, and another number gives another" {
+  expect gorge(:steep, 7) == gorge(:steep, 7)
+  expect gorge(:steep, 7) != gorge(:steep, 8)
+}
