@@ -1,0 +1,148 @@
+// The twelve bridges of the journey, and the wild gorges that lie beyond it.
+import ./bridge { Bridge, cords_from }
+import ./cable { Cable }
+import ./gorges { Grade }
+import ./route { Crossing, Plan }
+import ./solver
+
+pub type Sky = dawn | noon | dusk | night
+
+// The id is what the address and the saved progress know a level by: "3", or "steep-2041".
+// `fewest` is the least number of crossings that passes.
+pub data Level { id: Text, title: Text, story: Text, sky: Sky, start: Cable, fewest: Int }
+
+pub const max_gorge_number = 99_999
+
+pub fn find(id: Str) -> Level? {
+  (grade_name, some(digits)) = id.cut('-') else return journey.first_where(level => level.id == id)
+  number = try digits.parse_digits(10)
+  if not (1 <= number <= max_gorge_number) { return none }
+  wild(try Grade.from_name(grade_name), number)
+}
+
+pub fn wild_id(grade: Grade, number: Int) -> Text { "{grade.name}-{number}" }
+
+fn wild(grade: Grade, number: Int) -> Level {
+  level_of(
+    wild_id(grade, number),
+    "{grade.title} Gorge {number}",
+    "Nobody has bridged this one before. Send its address to a friend, and they'll get the same cords.",
+    Sky.all[number % Sky.all.size],
+    gorges.gorge(grade, number),
+  )
+}
+
+// A level may start with crossings already made, each given as (joint, upper lane, under lane).
+fn level_of(
+  id: Str,
+  title: Str,
+  story: Str,
+  sky: Sky,
+  bridge: Bridge,
+  made: [(Size, Size, Size)] = [],
+) -> Level {
+  var plan = Plan.filled(bridge.joint_count(), none)
+  for (joint, upper, under) in made { plan[joint] = Crossing { upper, under } }
+  start = Cable.of(bridge, plan) else panic("a level's crossings have to fit its bridge")
+  fewest = solver.fewest(bridge) else panic("a level has to have an answer")
+  Level { id, title, story, sky, start, fewest }
+}
+
+fn span(allowance: Size, cords: Str, loads: List<Int>) -> Bridge {
+  Bridge { cords: cords_from(cords), loads, allowance }
+}
+
+pub const journey: List<Level> = [
+  level_of(
+    "1",
+    "The First Twist",
+    "Two thin patches lie side by side. Cross the cords before them, and the one on top slides along.",
+    :dawn,
+    span(2, "441444 441444", [10, 10, 10, 10, 10]),
+  ),
+  level_of(
+    "2",
+    "The Outer Lanes",
+    "The two outer lanes count double. Bring the red cord's thin end into the middle.",
+    :dawn,
+    span(2, "4442111 3344444 443444", [16, 16, 16, 16, 16, 16]),
+  ),
+  level_of(
+    "3",
+    "Short Measure",
+    "Going over uses up a unit, and the red cord has none to spare. Press a crossing again to flip it.",
+    :dawn,
+    span(2, "334134 4443444 333333", [14, 14, 15, 15, 14, 14]),
+  ),
+  level_of(
+    "4",
+    "The Apprentice's Tangle",
+    "The apprentice made three crossings, and one of them spoils the rest. Take it out.",
+    :noon,
+    span(3, "34134251 13453234 33511534", [13, 15, 16, 17, 16, 15, 13]),
+    made: [(1, 0, 1), (2, 2, 1), (4, 0, 1)],
+  ),
+  level_of(
+    "5",
+    "Market Road",
+    "A crossing changes nothing behind it, so mend the first weak section and then go on.",
+    :noon,
+    span(3, "431513115 115543532 3441433", [13, 15, 16, 17, 16, 15, 13]),
+  ),
+  level_of(
+    "6",
+    "Four Families",
+    "Each family has spun a cord. Swapping the inner two changes no share, but one still slides.",
+    :noon,
+    span(3, "2443531 4134444 54144124 231431535", [15, 17, 19, 20, 19, 17, 15]),
+  ),
+  level_of(
+    "7",
+    "Condor Narrows",
+    "The span is longer here. Count the spare ends to see which cords can afford to go over.",
+    :dusk,
+    span(4, "3124134143 143523121435 4425455131", [13, 14, 15, 16, 17, 16, 15, 14, 13]),
+  ),
+  level_of(
+    "8",
+    "After the Rains",
+    "Last year's crossings were copied onto this year's cords. Only some of them still help.",
+    :dusk,
+    span(4, "313153324 25144141212 5554433441 12352433143", [15, 17, 18, 19, 20, 19, 18, 17, 15]),
+    made: [(0, 2, 3), (2, 1, 0), (4, 2, 1), (6, 3, 2)],
+  ),
+  level_of(
+    "9",
+    "The Salt Caravan",
+    "Only two sections are weak, but whatever mends one of them moves everything after it.",
+    :dusk,
+    span(4, "314534531 1444341433 142142111153 4414445342", [15, 17, 18, 19, 20, 19, 18, 17, 15]),
+  ),
+  level_of(
+    "10",
+    "Five Villages",
+    "Five cords, and a lane in the very middle that's two crossings from either edge.",
+    :night,
+    span(4, "42543354425 44132242415 33151541245 121454551 251431423", [
+      18, 20, 21, 23, 23, 23, 21, 20, 18,
+    ]),
+  ),
+  level_of(
+    "11",
+    "The Long Dark",
+    "Eleven sections by starlight. Sometimes the crossing that you need comes well before the trouble.",
+    :night,
+    span(5, "41212442451 323154453521 354323424135 11414341443243", [
+      15, 16, 18, 19, 20, 20, 20, 19, 18, 16, 15,
+    ]),
+  ),
+  level_of(
+    "12",
+    "The Festival Bridge",
+    "The whole valley is waiting to cross. Make them a cable that they'll sing about.",
+    :night,
+    span(5, "453322444143 3332435124415 124543543332 2152142353231 312542143243", [
+      18, 19, 21, 22, 23, 23, 23, 22, 21, 19, 18,
+    ]),
+  ),
+]
