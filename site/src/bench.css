@@ -1,0 +1,30 @@
+.bench {
+  display: block;
+  width: 100%;
+  height: 100%;
+  text-anchor: middle;
+  user-select: none;
+  -webkit-user-select: none;
+}
+
+.bench :global(text) { dominant-baseline: central }
+
+.column { --tone: var(--sound) }
+.column.weak { --tone: var(--weak) }
+.ground { fill: #fff; fill-opacity: 0.035; transition: fill 0.3s, fill-opacity 0.3s }
+.weak .ground { fill: #e8432c; fill-opacity: 0.24 }
+.ordinal { fill: var(--faded); font-size: 12px }
+
+.strength { fill: var(--tone); font-size: 21px; font-weight: 700 }
+.track { fill: #000; fill-opacity: 0.45 }
+.filled { fill: var(--tone); transition: width 0.4s }
+.notch { fill: var(--paper) }
+.load { fill: var(--faded); font-size: 13px }
+.weak .load { fill: var(--paper) }
+
+.outer-lane { fill: var(--straw); fill-opacity: 0.07; pointer-events: none }
+.share { fill: var(--faded); font-size: 14px }
+.share.double { fill: var(--straw); font-size: 18px; font-weight: 700 }
+
+.shortfall { stroke: var(--weak); stroke-width: 3; stroke-dasharray: 2 8; stroke-linecap: round }
+.beam { fill: #7b5536; stroke: #3a2616; stroke-width: 1.5 }

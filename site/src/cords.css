@@ -1,0 +1,16 @@
+.unit path {
+  fill: var(--dye);
+  stroke: color-mix(in oklab, var(--dye) 48%, #1a0f08);
+  stroke-width: 1.1;
+  stroke-linejoin: round;
+}
+
+.unit circle { fill: #1d1411; fill-opacity: 0.82 }
+.unit text { fill: var(--paper); font-size: 13px; font-weight: 700 }
+.frail circle { fill: var(--paper); fill-opacity: 1 }
+.frail text { fill: #a3210f }
+
+.spare { opacity: 0.5 }
+.spent path { filter: drop-shadow(0 0 3px #000) }
+.spent circle { fill: color-mix(in oklab, var(--dye) 35%, #1d1411); fill-opacity: 1 }
+.spent text { fill: var(--paper); opacity: 0.75; text-decoration: line-through }

@@ -1,0 +1,12 @@
+// Ways for page tests to open a bridge and read back what the workbench shows.
+import test_tabs { BrowserTab, css, open_tab }
+
+pub fn open_bridge(id: Str) -> BrowserTab { open_tab("/?bridge={id}") }
+
+pub fn strengths(tab: BrowserTab) -> Text { tab.texts(css(".gauge .strength")).join(" ") }
+pub fn weak_sections(tab: BrowserTab) -> Text { tab.texts(css(".weak .ordinal")).join(" ") }
+
+// The strengths written on those units of a cord that have this role.
+pub fn units(tab: BrowserTab, dye: Str, role: Str) -> Text {
+  tab.texts(css(".cord.dye-{dye}.{role} text")).join("")
+}
