@@ -30,5 +30,16 @@ body { background: var(--cloth) }
 }
 
 .game { display: flex; flex: 1; flex-direction: column; min-height: 0 }
+.bar {
+  display: flex;
+  gap: 0.5rem 1.5rem;
+  align-items: center;
+  justify-content: space-between;
+  width: min(100%, 84rem);
+  min-height: 3.6rem;
+  margin-inline: auto;
+  padding: 0.5rem 1.5rem;
+}
+
 .bench-frame { flex: 3 1 0; min-height: 0; padding: 0 1.25rem }
 .lost { display: grid; flex: 1; gap: 1.5rem; place-content: center; justify-items: center }

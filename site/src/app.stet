@@ -1,5 +1,7 @@
 // Twist the Grass Cable: cross the cords until every section of the bridge is strong enough.
 import router
+import ./attempt { attempt }
+import ./panels
 import ./bench { Bench }
 import ./levels { Level }
 
@@ -20,9 +22,13 @@ view Page() {
 }
 
 view Game(level: Level) {
+  live game = attempt(level)
+
   <main class="game">
     <title>"{level.title} · Twist the Grass Cable"</title>
     <h2>{level.title}</h2>
-    <div class="bench-frame"><Bench cable={level.start}/></div>
+    <div class="bar"><panels.Status game={@game}/></div>
+    <div class="bench-frame"><Bench game={@game}/></div>
+    <div class="bar"><panels.Crossings game={@game}/></div>
   </main>
 }

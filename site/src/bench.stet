@@ -1,4 +1,6 @@
 // The workbench, on which the cable is stretched between two beams.
+import ./attempt { attempt }
+import ./knots { Knots }
 import ./bridge { share }
 import ./cable { Cable }
 import ./cords { Cords }
@@ -6,20 +8,21 @@ import ./layout { Area, Layout, Point, first_edge, near_bank }
 import ./survey { Section }
 import ./route
 
-pub view Bench(cable: Cable) {
-  live layout = Layout(cable.bridge, false)
+pub view Bench(game: attempt) {
+  live layout = Layout(game.cable.bridge, false)
   live size = @layout.point(@layout.length(), @layout.breadth())
-  live sections = cable.sections()
+  live sections = game.cable.sections()
 
   <svg class="bench" viewBox="0 0 {@size.x} {@size.y}" role="group" aria-label="The cable">
     for at, section in @sections key at { <Column layout={@layout} at={at} section={section}/> }
     <Lanes layout={@layout}/>
     <g aria-hidden="true">
-      <Cords cable={cable} layout={@layout}/>
-      <Shortfalls cable={cable} layout={@layout}/>
+      <Cords cable={game.cable} layout={@layout}/>
+      <Shortfalls cable={game.cable} layout={@layout}/>
     </g>
     <Beam layout={@layout} along={near_bank - 5.0}/>
     <Beam layout={@layout} along={@layout.far_bank()}/>
+    <Knots game={game} layout={@layout}/>
   </svg>
 }
 

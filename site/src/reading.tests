@@ -6,6 +6,9 @@ pub fn open_bridge(id: Str) -> BrowserTab { open_tab("/?bridge={id}") }
 pub fn strengths(tab: BrowserTab) -> Text { tab.texts(css(".gauge .strength")).join(" ") }
 pub fn weak_sections(tab: BrowserTab) -> Text { tab.texts(css(".weak .ordinal")).join(" ") }
 
+pub fn message(tab: BrowserTab) -> Text { tab.texts(css(".message")).join("") }
+pub fn tags(tab: BrowserTab) -> List<Text> { tab.texts(css(".tag")) }
+
 // The strengths written on those units of a cord that have this role.
 pub fn units(tab: BrowserTab, dye: Str, role: Str) -> Text {
   tab.texts(css(".cord.dye-{dye}.{role} text")).join("")

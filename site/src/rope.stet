@@ -7,8 +7,8 @@ import ./route { Place }
 const twists_per_unit = 6
 
 // How far a crossing reaches on each side of its joint: the unit that it uses up, and its bend.
-const spent_reach = 19.0
-const bend_reach = 30.0
+const spent_reach = 22.0
+const bend_reach = 38.0
 
 // A unit bears a section, or is used up by a crossing, or is left over beyond the far bank.
 pub type Role = bearing | spent | spare
@@ -73,6 +73,18 @@ pub fn outline(cord: Cord, spine: [Point], unit: Int) -> Text {
   var path = ""
   for at in unit * twists_per_unit..(unit + 1) * twists_per_unit {
     path.add(twist(seam_at(cord, spine, at), seam_at(cord, spine, at + 1)))
+  }
+
+  path
+}
+
+// A path with a streak of light on each twist of one unit.
+pub fn sheen(cord: Cord, spine: [Point], unit: Int) -> Text {
+  var path = ""
+  for at in unit * twists_per_unit..(unit + 1) * twists_per_unit {
+    (from, to) = (seam_at(cord, spine, at), seam_at(cord, spine, at + 1))
+    (left, right) = (from.left.toward(to.left, 0.5), from.right.toward(to.right, 0.5))
+    path.add("M{left.toward(right, 0.12).written()}L{left.toward(right, 0.55).written()}")
   }
 
   path

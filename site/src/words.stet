@@ -1,6 +1,58 @@
-// What the page says about a cable. People count sections and joints from 1.
+// What the page says about a cable. People count sections from 1.
+import ./cable { Cable }
+import ./route { Crossing }
 
 // Cords are told apart by their dyes, which come in this order.
 pub type Dye = red | gold | blue | green | white
 
 pub fn dye_of(cord: Int) -> Dye { Dye.all[cord] }
+
+pub fn dye_at(cable: Cable, joint: Size, lane: Size) -> Dye { dye_of(cable.cord_at(joint, lane)) }
+
+// Such as "red over gold".
+pub fn crossing_name(cable: Cable, joint: Size, crossing: Crossing) -> Text {
+  "{dye_at(cable, joint, crossing.upper).name} over {dye_at(cable, joint, crossing.under).name}"
+}
+
+pub fn joint_name(joint: Size) -> Text { "after section {joint + 1}" }
+
+// The name of the button in one gap of a joint.
+pub fn knot_name(cable: Cable, joint: Size, gap: Size) -> Text {
+  if cable.plan[joint] is some(crossing) and crossing.gap() == gap {
+    return "Crossed {crossing_name(cable, joint, crossing)} {joint_name(joint)}"
+  }
+
+  (one, other) = (dye_at(cable, joint, gap), dye_at(cable, joint, gap + 1))
+  "Cross {one.name} and {other.name} {joint_name(joint)}"
+}
+
+// How the cable stands, in a sentence or two.
+pub fn condition(cable: Cable) -> Text {
+  frail = cable.sections().count(section => section.is_whole and not section.holds())
+  short = short_cords(cable)
+  var sentences = List<Text>()
+  if frail > 0 {
+    sentences.push("{frail.with_noun("section is", "sections are")} too weak.")
+  }
+
+  if not short.is_empty() { sentences.push("{falling_short(short)} the far side.") }
+  if sentences.is_empty() {
+    "Every section holds, and every cord reaches."
+  } else {
+    sentences.join(" ")
+  }
+}
+
+fn short_cords(cable: Cable) -> List<Dye> {
+  var short = List<Dye>()
+  for cord in 0..cable.bridge.lane_count() {
+    if cable.spare(cord) < 0 { short.push(dye_of(cord)) }
+  }
+
+  short
+}
+
+fn falling_short(dyes: [Dye]) -> Text {
+  names = dyes.map(dye => Text(dye.name)).join(" and ")
+  if dyes.size == 1 { "The {names} cord doesn't reach" } else { "The {names} cords don't reach" }
+}

@@ -1,0 +1,14 @@
+.knot { cursor: pointer; outline: none; touch-action: manipulation; -webkit-tap-highlight-color: transparent }
+rect { fill: transparent }
+circle { fill: #3d2d25; stroke: #8f7862; stroke-width: 1.2 }
+path { fill: none; stroke: #d5c3aa; stroke-width: 1.6; stroke-linecap: round }
+circle, path { transition: scale 0.15s }
+
+.crossed circle { fill: none; stroke: var(--paper); scale: 1.15 }
+.crossed path { display: none }
+
+.knot:focus-visible > :not(rect) { scale: 1.5; stroke: #fff }
+
+@media (hover: hover) {
+  .knot:hover > :not(rect) { scale: 1.5; stroke: #fff }
+}

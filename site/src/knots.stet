@@ -1,0 +1,30 @@
+// The buttons between the cords, which make, flip and undo crossings.
+import ./attempt { attempt }
+import ./layout { Layout }
+import ./words
+
+pub view Knots(game: attempt, layout: Layout) {
+  for joint in 0..layout.sections - 1 {
+    for gap in 0..layout.lanes - 1 {
+      <Knot game={game} layout={layout} joint={joint} gap={gap}/>
+    }
+  }
+}
+
+view Knot(game: attempt, layout: Layout, joint: Size, gap: Size) {
+  live at = layout.point(layout.joint(joint), layout.gap(gap))
+  live is_crossed = game.cable.plan[joint]?.gap() == gap
+
+  <g
+    class="knot"
+    class.crossed={@is_crossed}
+    role="button"
+    aria-label={words.knot_name(game.cable, joint, gap)}
+    transform="translate({@at.written()})"
+    on.click={game.twist(joint, gap)}
+  >
+    <rect x="-28" y="-28" width="56" height="56"/>
+    <circle r="10"/>
+    <path d="M-4.5 -4C0 -4 0 4 4.5 4M-4.5 4C0 4 0 -4 4.5 -4"/>
+  </g>
+}

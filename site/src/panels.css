@@ -1,0 +1,11 @@
+.message { flex: 1; margin: 0; font-size: 1.06rem; font-weight: 600; line-height: 1.3 }
+.message.alarm { color: var(--weak) }
+
+.crossings { display: flex; flex-wrap: wrap; gap: 0.4rem; align-items: center; outline: none }
+.tally { margin-inline-end: 0.35rem; color: var(--faded) }
+.tag, .unused { height: 2rem; min-height: 0; border-radius: 1rem }
+.tag { gap: 0.35rem; padding: 0 0.55rem 0 0.7rem; background: #3d2d25; color: var(--paper) }
+.tag:hover { background: #554034 }
+.tag > svg:first-child { width: 20px; height: 16px }
+.tag path { fill: none; stroke: var(--dye); stroke-width: 4; stroke-linecap: round }
+.unused { width: 2rem; border: 1.5px dashed #7b6553 }

@@ -1,0 +1,51 @@
+// The rows above and below the workbench.
+import icons { Icon }
+import ./attempt { attempt }
+import ./route { Crossing }
+import ./words
+
+pub view Status(game: attempt) {
+  <p class="message" role="status" class.alarm={game.notice == :out_of_crossings}>
+    match game.notice {
+      :quiet => "{words.condition(game.cable)}"
+      :out_of_crossings => "This bridge allows {game.cable.bridge.allowance} crossings. Remove one first."
+    }
+  </p>
+}
+
+// The crossings that have been made, and an empty place for each one that's left.
+pub view Crossings(game: attempt) {
+  live made = game.cable.crossing_count()
+  live allowance = game.cable.bridge.allowance
+
+  <div class="crossings" tabindex="-1">
+    <span class="tally">"{@made} of {@allowance} crossings"</span>
+    for joint, found in game.cable.plan key joint {
+      if found is some(crossing) { <Tag game={game} joint={joint} crossing={crossing}/> }
+    }
+    for _ in @made..@allowance { <span class="unused"></span> }
+  </div>
+}
+
+view Tag(game: attempt, joint: Size, crossing: Crossing) {
+  live name = words.crossing_name(game.cable, joint, crossing)
+
+  <button
+    class="tag"
+    aria-label="Remove {@name} {words.joint_name(joint)}"
+    on.click={game.set(joint, none)}
+  >
+    <svg viewBox="0 0 20 16" aria-hidden="true">
+      <path
+        class="dye-{words.dye_at(game.cable, joint, crossing.under).name}"
+        d="M2 13C10 13 10 3 18 3"
+      />
+      <path
+        class="dye-{words.dye_at(game.cable, joint, crossing.upper).name}"
+        d="M2 3C10 3 10 13 18 13"
+      />
+    </svg>
+    <span>"{joint + 1}–{joint + 2}"</span>
+    <Icon name={icons.x}/>
+  </button>
+}
