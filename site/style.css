@@ -41,5 +41,5 @@ body { background: var(--cloth) }
   padding: 0.5rem 1.5rem;
 }
 
-.bench-frame { flex: 3 1 0; min-height: 0; padding: 0 1.25rem }
+.bench-frame { display: flex; flex: 0 1 auto; min-height: 0; max-height: 47dvh; padding: 0 1.25rem }
 .lost { display: grid; flex: 1; gap: 1.5rem; place-content: center; justify-items: center }

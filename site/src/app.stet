@@ -2,6 +2,7 @@
 import router
 import ./attempt { attempt }
 import ./panels
+import ./scene { Scene }
 import ./bench { Bench }
 import ./levels { Level }
 
@@ -26,7 +27,7 @@ view Game(level: Level) {
 
   <main class="game">
     <title>"{level.title} · Twist the Grass Cable"</title>
-    <h2>{level.title}</h2>
+    <Scene level={level} game={@game}/>
     <div class="bar"><panels.Status game={@game}/></div>
     <div class="bench-frame"><Bench game={@game}/></div>
     <div class="bar"><panels.Crossings game={@game}/></div>

@@ -1,7 +1,6 @@
 .bench {
   display: block;
   width: 100%;
-  height: 100%;
   text-anchor: middle;
   user-select: none;
   -webkit-user-select: none;

@@ -25,6 +25,6 @@ view Knot(game: attempt, layout: Layout, joint: Size, gap: Size) {
   >
     <rect x="-28" y="-28" width="56" height="56"/>
     <circle r="10"/>
-    <path d="M-4.5 -4C0 -4 0 4 4.5 4M-4.5 4C0 4 0 -4 4.5 -4"/>
+    <path d="M-4.5 0H4.5M0 -4.5V4.5"/>
   </g>
 }

@@ -1,0 +1,19 @@
+.scene { position: relative; flex: 1 1 0; min-height: 13.5rem }
+svg { position: absolute; inset: 0; width: 100%; height: 100% }
+
+.dawn { --zenith: #4a4a86; --horizon: #f9bd8f; --land: #4d4573; --sun: #fff1cf; --turf: #b9964e }
+.noon { --zenith: #1f66a8; --horizon: #c5e5ee; --land: #38675c; --sun: #fffbe8; --turf: #b4ad4d }
+.dusk { --zenith: #532a5c; --horizon: #f58b52; --land: #4a2445; --sun: #ffdc9a; --turf: #ad7239 }
+.night { --zenith: #0d1433; --horizon: #45599a; --land: #141b3a; --sun: #e4ebff; --turf: #66694f; --door: #ffc766 }
+
+hgroup {
+  position: relative;
+  display: block;
+  padding: 0.7rem 1rem 0;
+  color: #fff;
+  text-align: center;
+  text-shadow: 0 1px 6px var(--zenith);
+}
+
+h2 { margin: 0; font: 700 1.7rem/1.2 var(--font-heading) }
+p { margin: 0.1rem 0 0; color: inherit; font-size: 1rem; text-wrap: balance }

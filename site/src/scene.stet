@@ -1,0 +1,25 @@
+// The picture of the gorge, with the level's name across its sky.
+import ./attempt { attempt }
+import ./levels { Level }
+import ./scenery
+import ./span
+
+pub view Scene(level: Level, game: attempt) {
+  <section class="scene {level.sky.name}">
+    <svg
+      viewBox="0 0 1600 320"
+      preserveAspectRatio="xMidYMax slice"
+      role="img"
+      aria-label="A grass bridge over a gorge"
+    >
+      <scenery.Backdrop sky={level.sky}/>
+      <span.Rails/>
+      <span.Deck cable={game.cable}/>
+      <scenery.Banks/>
+    </svg>
+    <hgroup>
+      <h2>{level.title}</h2>
+      <p>{level.story}</p>
+    </hgroup>
+  </section>
+}
