@@ -28,7 +28,7 @@ view Game(level: Level) {
   <main class="game">
     <title>"{level.title} · Twist the Grass Cable"</title>
     <Scene level={level} game={@game}/>
-    <div class="bar"><panels.Status game={@game}/></div>
+    <div class="bar"><panels.Status game={@game}/><panels.Send game={@game}/></div>
     <div class="bench-frame"><Bench game={@game}/></div>
     <div class="bar"><panels.Crossings game={@game}/></div>
   </main>

@@ -13,6 +13,9 @@
 .ground { fill: #fff; fill-opacity: 0.035; transition: fill 0.3s, fill-opacity 0.3s }
 .weak .ground { fill: #e8432c; fill-opacity: 0.24 }
 .ordinal { fill: var(--faded); font-size: 12px }
+.marked .ground { stroke: var(--weak); stroke-width: 2.5 }
+.marked .ordinal { fill: #fff; font-weight: 700 }
+.marker { fill: #d92f1c; stroke: var(--paper); stroke-width: 1.3; stroke-linejoin: round }
 
 .strength { fill: var(--tone); font-size: 21px; font-weight: 700 }
 .track { fill: #000; fill-opacity: 0.45 }

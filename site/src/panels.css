@@ -1,5 +1,7 @@
 .message { flex: 1; margin: 0; font-size: 1.06rem; font-weight: 600; line-height: 1.3 }
 .message.alarm { color: var(--weak) }
+.message.glad { color: var(--sound) }
+.send { min-width: 12rem }
 
 .crossings { display: flex; flex-wrap: wrap; gap: 0.4rem; align-items: center; outline: none }
 .tally { margin-inline-end: 0.35rem; color: var(--faded) }

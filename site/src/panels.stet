@@ -5,12 +5,38 @@ import ./route { Crossing }
 import ./words
 
 pub view Status(game: attempt) {
-  <p class="message" role="status" class.alarm={game.notice == :out_of_crossings}>
-    match game.notice {
-      :quiet => "{words.condition(game.cable)}"
-      :out_of_crossings => "This bridge allows {game.cable.bridge.allowance} crossings. Remove one first."
+  <p
+    class="message"
+    role="status"
+    class.alarm={game.notice == :out_of_crossings or game.marked is not none}
+    class.glad={game.has_crossed}
+  >
+    if game.notice == :out_of_crossings {
+      "This bridge allows {game.cable.bridge.allowance} crossings. Remove one first."
+    } else if game.marked is some(section) {
+      "{words.refusal(game.cable, section)}"
+    } else if game.has_crossed {
+      "{words.praise(game.cable.crossing_count(), game.fewest)}"
+    } else if game.trial == :walking {
+      "The procession sets out…"
+    } else {
+      "{words.condition(game.cable)}"
     }
   </p>
+}
+
+// One button both starts and skips the walk, so that it keeps the focus.
+pub view Send(game: attempt) {
+  live is_walking = game.trial == :walking
+
+  <button
+    class="send"
+    class.primary={game.verdict == :passes and game.trial == :waiting}
+    on.click={if @is_walking { game.skip() } else { game.send() }}
+  >
+    <Icon name={if @is_walking { icons.fast_forward } else { icons.footprints }}/>
+    if @is_walking { "Skip the walk" } else { "Send the procession" }
+  </button>
 }
 
 // The crossings that have been made, and an empty place for each one that's left.

@@ -1,5 +1,7 @@
-.scene { position: relative; flex: 1 1 0; min-height: 13.5rem }
-svg { position: absolute; inset: 0; width: 100%; height: 100% }
+.scene { position: relative; flex: 1 1 0; min-height: 13.5rem; background: var(--zenith) }
+
+/* A taller picture is cropped more at its sides, so extra height goes to plain sky. */
+svg { position: absolute; bottom: 0; width: 100%; height: min(100%, max(25vw, 12rem)) }
 
 .dawn { --zenith: #4a4a86; --horizon: #f9bd8f; --land: #4d4573; --sun: #fff1cf; --turf: #b9964e }
 .noon { --zenith: #1f66a8; --horizon: #c5e5ee; --land: #38675c; --sun: #fffbe8; --turf: #b4ad4d }

@@ -1,6 +1,7 @@
 // The picture of the gorge, with the level's name across its sky.
 import ./attempt { attempt }
 import ./levels { Level }
+import ./procession { Procession }
 import ./scenery
 import ./span
 
@@ -16,6 +17,7 @@ pub view Scene(level: Level, game: attempt) {
       <span.Rails/>
       <span.Deck cable={game.cable}/>
       <scenery.Banks/>
+      <Procession game={game}/>
     </svg>
     <hgroup>
       <h2>{level.title}</h2>

@@ -56,3 +56,25 @@ fn falling_short(dyes: [Dye]) -> Text {
   names = dyes.map(dye => Text(dye.name)).join(" and ")
   if dyes.size == 1 { "The {names} cord doesn't reach" } else { "The {names} cords don't reach" }
 }
+
+// Why the procession won't step onto a section.
+pub fn refusal(cable: Cable, at: Size) -> Text {
+  section = cable.sections()[at]
+  reason = if section.is_whole {
+    "it bears {section.strength} and needs {section.load}"
+  } else {
+    "a cord has run out"
+  }
+
+  "The llama stops at section {at + 1}: {reason}."
+}
+
+pub fn praise(crossings: Int, fewest: Int) -> Text {
+  verdict = if crossings == fewest {
+    "Nobody could use fewer."
+  } else {
+    "It can be done with {fewest}."
+  }
+
+  "Everyone is across, on {crossings.with_noun("crossing", "crossings")}! {verdict}"
+}
