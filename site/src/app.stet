@@ -1,5 +1,6 @@
 // Twist the Grass Cable: cross the cords until every section of the bridge is strong enough.
 import router
+import widgets/tooltips
 import ./attempt { attempt }
 import ./panels
 import ./scene { Scene }
@@ -19,6 +20,7 @@ view Page() {
         <a class="button primary" href="/">"Back to the journey"</a>
       </main>
     }
+    <tooltips.Tooltips/>
   </div>
 }
 
@@ -28,7 +30,11 @@ view Game(level: Level) {
   <main class="game">
     <title>"{level.title} · Twist the Grass Cable"</title>
     <Scene level={level} game={@game}/>
-    <div class="bar"><panels.Status game={@game}/><panels.Send game={@game}/></div>
+    <div class="bar">
+      <panels.Status game={@game}/>
+      <panels.Tools game={@game}/>
+      <panels.Send game={@game}/>
+    </div>
     <div class="bench-frame"><Bench game={@game}/></div>
     <div class="bar"><panels.Crossings game={@game}/></div>
   </main>

@@ -1,4 +1,6 @@
 // The state of one go at one bridge.
+import extra/undo
+import ./solver { Hint }
 import ./cable { Cable, next_twist }
 import ./levels { Level }
 import ./motion
@@ -6,13 +8,14 @@ import ./route { Crossing }
 import ./terrain
 
 // What the page has to say about the player's last action, apart from the cable's own state.
-pub type Notice = quiet | out_of_crossings
+pub type Notice = quiet | out_of_crossings | hint(Hint)
 
 // Where the procession has got to. Any change to the cable calls it back to wait.
 pub type Trial = waiting | walking | finished
 
 pub helper attempt(level: Level) {
   pub var cable: Cable = level.start
+  var history = undo.History<Cable>.new()
   pub var notice = Notice.quiet
   pub var trial = Trial.waiting
 
@@ -21,6 +24,9 @@ pub helper attempt(level: Level) {
 
   pub live fewest = level.fewest
   pub live verdict = @cable.verdict()
+  pub live can_undo = @history.can_undo()
+  pub live can_redo = @history.can_redo()
+  pub live is_untouched = @cable == level.start
   pub live has_crossed = @trial == :finished and @verdict == :passes
 
   // The section at which the procession has stopped.
@@ -33,7 +39,39 @@ pub helper attempt(level: Level) {
   pub fn twist(joint: Size, gap: Size) { set(joint, next_twist(@cable.plan[joint], gap)) }
 
   pub fn set(joint: Size, crossing: Crossing?) {
-    if @cable.set(joint, crossing) { after_change() } else { @notice = :out_of_crossings }
+    var changed = copy @cable
+    if not changed.set(joint, crossing) {
+      @notice = :out_of_crossings
+      return
+    }
+
+    // A hint can take two presses to follow, so it stays up between them.
+    earlier = @notice
+    change_to(changed)
+    if earlier is :hint(step) and step.joint == joint and step.crossing != crossing {
+      @notice = earlier
+    }
+  }
+
+  pub fn start_over() { change_to(level.start) }
+
+  pub fn take_back() {
+    if @history.undo(edit @cable) { after_change() }
+  }
+
+  pub fn redo() {
+    if @history.redo(edit @cable) { after_change() }
+  }
+
+  pub fn give_hint() {
+    if solver.hint(@cable) is some(step) { @notice = :hint(step) }
+  }
+
+  fn change_to(changed: Cable) {
+    if changed == @cable { return }
+    @history.record(@cable)
+    @cable = changed
+    after_change()
   }
 
   fn after_change() {
@@ -50,7 +88,7 @@ pub helper attempt(level: Level) {
   }
 
   pub fn skip() {
-    @notice = :quiet
+    if @notice == :out_of_crossings { @notice = :quiet }
     @walked = 1.0
     @trial = :finished
   }

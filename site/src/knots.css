@@ -12,3 +12,13 @@ circle, path { transition: scale 0.15s }
 @media (hover: hover) {
   .knot:hover > :not(rect) { scale: 1.5; stroke: #fff }
 }
+
+.knot circle.beacon { fill: none; stroke: #fff; stroke-width: 3; scale: 1 }
+
+@media (prefers-reduced-motion: no-preference) {
+  .beacon { animation: beckon 0.7s ease-in-out infinite alternate }
+}
+
+@keyframes beckon {
+  to { scale: 1.3; opacity: 0.4 }
+}

@@ -14,6 +14,9 @@ pub view Knots(game: attempt, layout: Layout) {
 view Knot(game: attempt, layout: Layout, joint: Size, gap: Size) {
   live at = layout.point(layout.joint(joint), layout.gap(gap))
   live is_crossed = game.cable.plan[joint]?.gap() == gap
+  live is_hinted = game.notice is :hint(step)
+    and step.joint == joint
+    and (if step.crossing is some(wanted) { wanted.gap() == gap } else { @is_crossed })
 
   <g
     class="knot"
@@ -24,6 +27,7 @@ view Knot(game: attempt, layout: Layout, joint: Size, gap: Size) {
     on.click={game.twist(joint, gap)}
   >
     <rect x="-28" y="-28" width="56" height="56"/>
+    if @is_hinted { <circle class="beacon" r="20"/> }
     <circle r="10"/>
     <path d="M-4.5 0H4.5M0 -4.5V4.5"/>
   </g>

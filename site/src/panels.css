@@ -1,6 +1,9 @@
 .message { flex: 1; margin: 0; font-size: 1.06rem; font-weight: 600; line-height: 1.3 }
-.message.alarm { color: var(--weak) }
-.message.glad { color: var(--sound) }
+.alarm { color: var(--weak) }
+.advice { color: var(--straw) }
+.glad { color: var(--sound) }
+
+.tools { display: flex; gap: 0.15rem }
 .send { min-width: 12rem }
 
 .crossings { display: flex; flex-wrap: wrap; gap: 0.4rem; align-items: center; outline: none }

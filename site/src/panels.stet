@@ -5,24 +5,51 @@ import ./route { Crossing }
 import ./words
 
 pub view Status(game: attempt) {
-  <p
-    class="message"
-    role="status"
-    class.alarm={game.notice == :out_of_crossings or game.marked is not none}
-    class.glad={game.has_crossed}
-  >
+  <p class="message" role="status">
     if game.notice == :out_of_crossings {
-      "This bridge allows {game.cable.bridge.allowance} crossings. Remove one first."
+      <span class="alarm">
+        "This bridge allows {game.cable.bridge.allowance} crossings. Remove one first."
+      </span>
+    } else if game.notice is :hint(step) {
+      <span class="advice">"{words.advice(game.cable, step)}"</span>
     } else if game.marked is some(section) {
-      "{words.refusal(game.cable, section)}"
+      <span class="alarm">"{words.refusal(game.cable, section)}"</span>
     } else if game.has_crossed {
-      "{words.praise(game.cable.crossing_count(), game.fewest)}"
+      <span class="glad">"{words.praise(game.cable.crossing_count(), game.fewest)}"</span>
     } else if game.trial == :walking {
       "The procession sets out…"
     } else {
       "{words.condition(game.cable)}"
     }
   </p>
+}
+
+pub view Tools(game: attempt) {
+  <div class="tools">
+    <Tool
+      label="Undo"
+      icon={icons.undo_2}
+      disabled={not game.can_undo}
+      on.click={game.take_back()}
+    />
+    <Tool label="Redo" icon={icons.redo_2} disabled={not game.can_redo} on.click={game.redo()}/>
+    <Tool
+      label="Start over"
+      icon={icons.rotate_ccw}
+      disabled={game.is_untouched}
+      on.click={game.start_over()}
+    />
+    <Tool
+      label="Hint"
+      icon={icons.lightbulb}
+      disabled={game.verdict == :passes}
+      on.click={game.give_hint()}
+    />
+  </div>
+}
+
+pub view Tool(label: Str, icon: icons.Drawing, ...button) {
+  <button class="ghost icon" aria-label={label} data-tip={label} ...><Icon name={icon}/></button>
 }
 
 // One button both starts and skips the walk, so that it keeps the focus.

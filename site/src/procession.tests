@@ -69,3 +69,11 @@ test "a change to the cable calls the procession back, and clears the mark" {
   wait(10s)
   expect message(tab) == "1 section is too weak." and member_x(tab, "first-child") == 472.0
 }
+
+test "a crossing that's refused during the walk doesn't hide how the walk ends" {
+  tab = open_bridge("4")
+  tab.click("Send the procession")
+  tab.click("Cross red and gold after section 1")
+  tab.click("Skip the walk")
+  expect message(tab).starts_with("The llama stops")
+}

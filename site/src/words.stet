@@ -1,6 +1,7 @@
 // What the page says about a cable. People count sections from 1.
 import ./cable { Cable }
 import ./route { Crossing }
+import ./solver { Hint }
 
 // Cords are told apart by their dyes, which come in this order.
 pub type Dye = red | gold | blue | green | white
@@ -77,4 +78,9 @@ pub fn praise(crossings: Int, fewest: Int) -> Text {
   }
 
   "Everyone is across, on {crossings.with_noun("crossing", "crossings")}! {verdict}"
+}
+
+pub fn advice(cable: Cable, hint: Hint) -> Text {
+  crossing = hint.crossing else return "Hint: remove the crossing {joint_name(hint.joint)}."
+  "Hint: put {crossing_name(cable, hint.joint, crossing)} {joint_name(hint.joint)}."
 }

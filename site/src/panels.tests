@@ -1,0 +1,76 @@
+import test_tabs { css }
+import ./reading { message, open_bridge, strengths, tags }
+
+with test_tabs
+
+test "undo and redo step through the changes, and a new change ends redo" {
+  tab = open_bridge("3")
+  expect tab.is_disabled("Undo") and tab.is_disabled("Redo") and tab.is_disabled("Start over")
+  tab.click("Cross red and gold after section 3")
+  tab.click("Crossed red over gold after section 3")
+  tab.click("Undo")
+  expect strengths(tab) == "16 16 18 15 18 14"
+  tab.click("Redo")
+  expect strengths(tab) == "16 16 18 15 17 18"
+
+  tab.click("Undo")
+  tab.click("Undo")
+  expect tags(tab).is_empty() and tab.is_disabled("Undo")
+  tab.click("Cross red and gold after section 1")
+  expect tab.is_disabled("Redo")
+}
+
+test "starting over brings back the level's own crossings, and can be undone" {
+  tab = open_bridge("4")
+  tab.click("Remove red over gold after section 2")
+  tab.click("Start over")
+  expect tags(tab) == ["2–3", "3–4", "5–6"]
+  tab.click("Undo")
+  expect tags(tab) == ["3–4", "5–6"]
+}
+
+test "a refused crossing leaves nothing to undo" {
+  tab = open_bridge("4")
+  tab.click("Cross red and gold after section 1")
+  expect tab.is_disabled("Undo")
+}
+
+test "undo takes back a pass, with its bunting" {
+  tab = open_bridge("1")
+  tab.click("Cross red and gold after section 1")
+  tab.click("Send the procession")
+  tab.click("Skip the walk")
+  tab.click("Undo")
+  expect message(tab) == "1 section is too weak." and tab.count(css(".pennant")) == 0
+}
+
+test "a hint lights its knot, and stays up until it has been followed" {
+  tab = open_bridge("3")
+  tab.click("Hint")
+  expect message(tab) == "Hint: put gold over red after section 3."
+  tab.click(css(".beacon"))
+  expect message(tab) == "Hint: put gold over red after section 3."
+  tab.click("Crossed red over gold after section 3")
+  expect message(tab) == "Every section holds, and every cord reaches."
+  expect tab.count(css(".beacon")) == 0 and tab.is_disabled("Hint")
+}
+
+test "a hint goes when the cable is changed elsewhere" {
+  tab = open_bridge("3")
+  tab.click("Hint")
+  tab.click("Cross red and gold after section 5")
+  expect tab.count(css(".beacon")) == 0
+}
+
+test "pressing where the hints point solves every bridge of the journey" {
+  tab = open_bridge("{each(1..=12)}")
+  for _ in 0..8 {
+    if tab.is_disabled("Hint") { break }
+    tab.click("Hint")
+    for _ in 0..2 {
+      if tab.count(css(".beacon")) == 1 { tab.click(css(".beacon")) }
+    }
+  }
+
+  expect message(tab) == "Every section holds, and every cord reaches."
+}
