@@ -36,6 +36,9 @@ view Game(level: Level) {
       <panels.Send game={@game}/>
     </div>
     <div class="bench-frame"><Bench game={@game}/></div>
-    <div class="bar"><panels.Crossings game={@game}/></div>
+    <div class="bar">
+      <panels.Crossings game={@game}/>
+      <panels.Working cable={@game.cable} at={@game.inspected}/>
+    </div>
   </main>
 }

@@ -22,6 +22,9 @@ pub helper attempt(level: Level) {
   // The part of its walk that the procession has done, from 0 to 1.
   pub var walked = 0.0
 
+  // The section that the pointer or the focus is on.
+  var pointed_at: Size? = none
+
   pub live fewest = level.fewest
   pub live verdict = @cable.verdict()
   pub live can_undo = @history.can_undo()
@@ -35,6 +38,12 @@ pub helper attempt(level: Level) {
   } else {
     none
   }
+
+  // The section whose sum is written out, which is the first weak one unless another is chosen.
+  pub live inspected: Size =
+    @pointed_at else (if @verdict is :fails_at(section) { section } else { 0 })
+
+  pub fn inspect(section: Size?) { @pointed_at = section }
 
   pub fn twist(joint: Size, gap: Size) { set(joint, next_twist(@cable.plan[joint], gap)) }
 

@@ -13,7 +13,8 @@
 .ground { fill: #fff; fill-opacity: 0.035; transition: fill 0.3s, fill-opacity 0.3s }
 .weak .ground { fill: #e8432c; fill-opacity: 0.24 }
 .ordinal { fill: var(--faded); font-size: 12px }
-.marked .ground { stroke: var(--weak); stroke-width: 2.5 }
+.inspected .ground { stroke: var(--paper); stroke-opacity: 0.3; stroke-width: 1.2 }
+.marked .ground { stroke: var(--weak); stroke-opacity: 1; stroke-width: 2.5 }
 .marked .ordinal { fill: #fff; font-weight: 700 }
 .marker { fill: #d92f1c; stroke: var(--paper); stroke-width: 1.3; stroke-linejoin: round }
 
@@ -28,5 +29,6 @@
 .share { fill: var(--faded); font-size: 14px }
 .share.double { fill: var(--straw); font-size: 18px; font-weight: 700 }
 
+.cords { pointer-events: none }
 .shortfall { stroke: var(--weak); stroke-width: 3; stroke-dasharray: 2 8; stroke-linecap: round }
 .beam { fill: #7b5536; stroke: #3a2616; stroke-width: 1.5 }

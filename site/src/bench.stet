@@ -13,12 +13,18 @@ pub view Bench(game: attempt) {
   live size = @layout.point(@layout.length(), @layout.breadth())
   live sections = game.cable.sections()
 
-  <svg class="bench" viewBox="0 0 {@size.x} {@size.y}" role="group" aria-label="The cable">
+  <svg
+    class="bench"
+    viewBox="0 0 {@size.x} {@size.y}"
+    role="group"
+    aria-label="The cable"
+    on.pointerleave={game.inspect(none)}
+  >
     for at, section in @sections key at {
-      <Column layout={@layout} at={at} section={section} is_marked={game.marked == at}/>
+      <Column layout={@layout} at={at} section={section} game={game}/>
     }
     <Lanes layout={@layout}/>
-    <g aria-hidden="true">
+    <g class="cords" aria-hidden="true">
       <Cords cable={game.cable} layout={@layout}/>
       <Shortfalls cable={game.cable} layout={@layout}/>
     </g>
@@ -35,13 +41,22 @@ view Box(area: Area, ...rect) {
 view Label(at: Point, children: view(), ...text) {<text x={at.x} y={at.y} ...>children()</text>}
 
 // One section's stretch of the bench, with its number at one side and its gauge at the other.
-view Column(layout: Layout, at: Int, section: Section, is_marked: Bool) {
+view Column(layout: Layout, at: Int, section: Section, game: attempt) {
+  live is_marked = game.marked == at
   live along = (layout.section_start(at) + 1.5, layout.section_start(at + 1) - 1.5)
 
-  <g class="column" class.weak={not section.holds()} class.marked={is_marked}>
+  <g
+    class="column"
+    class.weak={not section.holds()}
+    class.marked={@is_marked}
+    class.inspected={game.inspected == at}
+    role="presentation"
+    on.pointerenter={game.inspect(at)}
+    on.click={game.inspect(at)}
+  >
     <Box class="ground" area={layout.area(@along, (2.0, layout.breadth() - 2.0))} rx="9"/>
     <g transform="translate({layout.point(layout.section_middle(at), 16.0).written()})">
-      if is_marked { <path class="marker" d="M-11 13V-9H15L11 0L15 9H-11"/> }
+      if @is_marked { <path class="marker" d="M-11 13V-9H15L11 0L15 9H-11"/> }
       <text class="ordinal">"{at + 1}"</text>
     </g>
     <Gauge at={layout.point(layout.section_middle(at), layout.gauges())} section={section}/>

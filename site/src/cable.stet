@@ -51,10 +51,10 @@ pub fn next_twist(present: Crossing?, gap: Size) -> Crossing? {
   first
 }
 
-// The cord that arrives at a joint in this lane.
-pub fn Cable.cord_at(self, joint: Size, lane: Size) -> Size {
+// The cord that lies in this lane of a section, and so arrives in it at the next joint.
+pub fn Cable.cord_at(self, section: Size, lane: Size) -> Size {
   for cord in 0..@bridge.lane_count() {
-    if route.trace(cord, @plan)[joint].lane == lane { return cord }
+    if route.trace(cord, @plan)[section].lane == lane { return cord }
   }
 
   panic("every lane has a cord")
@@ -63,4 +63,9 @@ pub fn Cable.cord_at(self, joint: Size, lane: Size) -> Size {
 // How many units a cord has left over at the far bank. It's negative if the cord falls short.
 pub fn Cable.spare(self, cord: Size) -> Int {
   @bridge.cords[cord].size - route.trace(cord, @plan)[@plan.size].unit - 1
+}
+
+// A cord's strength in a section, which is 0 once it has run out.
+pub fn Cable.strength_of(self, cord: Size, section: Size) -> Int {
+  @bridge.cords[cord].get(route.trace(cord, @plan)[section].unit) else 0
 }

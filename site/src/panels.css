@@ -14,3 +14,6 @@
 .tag > svg:first-child { width: 20px; height: 16px }
 .tag path { fill: none; stroke: var(--dye); stroke-width: 4; stroke-linecap: round }
 .unused { width: 2rem; border: 1.5px dashed #7b6553 }
+
+.working { margin: 0; color: var(--faded); font-size: 1rem; font-variant-numeric: tabular-nums }
+.working b { padding: 0.05em 0.35em; border-radius: 0.35em; background: var(--dye); color: #1d1411 }

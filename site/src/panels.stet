@@ -1,6 +1,8 @@
 // The rows above and below the workbench.
 import icons { Icon }
 import ./attempt { attempt }
+import ./bridge { share }
+import ./cable { Cable }
 import ./route { Crossing }
 import ./words
 
@@ -101,4 +103,26 @@ view Tag(game: attempt, joint: Size, crossing: Crossing) {
     <span>"{joint + 1}–{joint + 2}"</span>
     <Icon name={icons.x}/>
   </button>
+}
+
+// How one section's strength adds up, lane by lane.
+pub view Working(cable: Cable, at: Size) {
+  live section = cable.sections()[at]
+
+  <p class="working">
+    "Section {at + 1}: "
+    for lane in 0..cable.bridge.lane_count() {
+      cord = cable.cord_at(at, lane)
+      weight = share(lane, cable.bridge.lane_count())
+      if lane > 0 { " + " }
+      <b class="dye-{words.dye_of(cord).name}">"{cable.strength_of(cord, at)}"</b>
+      if weight > 1 { "×{weight}" }
+    }
+    " = "
+    <strong class={if @section.holds() { "glad" } else { "alarm" }}>
+      "{@section.strength}"
+    </strong>
+    ", and it needs {@section.load}"
+    if not @section.is_whole { " and every cord" }
+  </p>
 }

@@ -1,5 +1,5 @@
 import test_tabs { css }
-import ./reading { message, open_bridge, strengths, tags }
+import ./reading { message, open_bridge, strengths, tags, working }
 
 with test_tabs
 
@@ -73,4 +73,17 @@ test "pressing where the hints point solves every bridge of the journey" {
   }
 
   expect message(tab) == "Every section holds, and every cord reaches."
+}
+
+test "the sum is written out for the first weak section, or for the one that's pointed at" {
+  tab = open_bridge("3")
+  expect working(tab) == "Section 4: 1×2 + 3 + 3×2 = 11, and it needs 15"
+  tab.click("Cross red and gold after section 3")
+  expect working(tab) == "Section 6: 4×2 + 0 + 3×2 = 14, and it needs 14 and every cord"
+  expect tab.texts(css(".working .dye-red")) == ["0"]
+
+  tab.hover(css(".ordinal", text: "5"))
+  expect working(tab) == "Section 5: 4×2 + 4 + 3×2 = 18, and it needs 14"
+  tab.hover("Undo")
+  expect working(tab).starts_with("Section 6:")
 }

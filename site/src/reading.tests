@@ -7,6 +7,7 @@ pub fn strengths(tab: BrowserTab) -> Text { tab.texts(css(".gauge .strength")).j
 pub fn weak_sections(tab: BrowserTab) -> Text { tab.texts(css(".weak .ordinal")).join(" ") }
 
 pub fn message(tab: BrowserTab) -> Text { tab.texts(css(".message")).join("") }
+pub fn working(tab: BrowserTab) -> Text { tab.texts(css(".working")).join("") }
 pub fn tags(tab: BrowserTab) -> List<Text> { tab.texts(css(".tag")) }
 
 // The strengths written on those units of a cord that have this role.

@@ -8,7 +8,9 @@ pub type Dye = red | gold | blue | green | white
 
 pub fn dye_of(cord: Int) -> Dye { Dye.all[cord] }
 
-pub fn dye_at(cable: Cable, joint: Size, lane: Size) -> Dye { dye_of(cable.cord_at(joint, lane)) }
+pub fn dye_at(cable: Cable, section: Size, lane: Size) -> Dye {
+  dye_of(cable.cord_at(section, lane))
+}
 
 // Such as "red over gold".
 pub fn crossing_name(cable: Cable, joint: Size, crossing: Crossing) -> Text {
