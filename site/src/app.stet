@@ -2,43 +2,52 @@
 import router
 import widgets/tooltips
 import ./attempt { attempt }
-import ./panels
-import ./scene { Scene }
 import ./bench { Bench }
 import ./levels { Level }
+import ./masthead { Masthead }
+import ./panels
+import ./saved
+import ./scene { Scene }
 
 view Page() {
-  live id = router.query("bridge") else "1"
+  // This is settled as the page opens, so that building the bridge doesn't whisk it away.
+  var resume_id = saved.record.resume_id()
+  live id = router.query("bridge") else @resume_id
   live found = levels.find(@id)
 
-  <div class="page dark">
-    if @found is some(level) {
-      <Game key={level.id} level={level}/>
-    } else {
-      <main class="lost">
-        <h2>"There's no bridge at this address."</h2>
-        <a class="button primary" href="/">"Back to the journey"</a>
-      </main>
-    }
-    <tooltips.Tooltips/>
-  </div>
+  if @found is some(level) { <Game key={level.id} level={level}/> } else { <Lost/> }
 }
 
 view Game(level: Level) {
   live game = attempt(level)
 
-  <main class="game">
+  <div class="page dark">
     <title>"{level.title} · Twist the Grass Cable"</title>
-    <Scene level={level} game={@game}/>
-    <div class="bar">
-      <panels.Status game={@game}/>
-      <panels.Tools game={@game}/>
-      <panels.Send game={@game}/>
-    </div>
-    <div class="bench-frame"><Bench game={@game}/></div>
-    <div class="bar">
-      <panels.Crossings game={@game}/>
-      <panels.Working cable={@game.cable} at={@game.inspected}/>
-    </div>
-  </main>
+    <Masthead current_id={level.id}/>
+    <main class="game">
+      <Scene level={level} game={@game}/>
+      <div class="bar">
+        <panels.Status game={@game}/>
+        <panels.Tools game={@game}/>
+        <panels.Send game={@game}/>
+        if @game.has_crossed { <panels.Onward level={level}/> }
+      </div>
+      <div class="bench-frame"><Bench game={@game}/></div>
+      <div class="bar">
+        <panels.Crossings game={@game}/>
+        <panels.Working cable={@game.cable} at={@game.inspected}/>
+      </div>
+    </main>
+    <tooltips.Tooltips/>
+  </div>
+}
+
+view Lost() {
+  <div class="page dark">
+    <Masthead current_id=""/>
+    <main class="lost">
+      <h2>"There's no bridge at this address."</h2>
+      <a class="button primary" href="/">"Back to the journey"</a>
+    </main>
+  </div>
 }

@@ -1,10 +1,11 @@
 // The state of one go at one bridge.
 import extra/undo
-import ./solver { Hint }
 import ./cable { Cable, next_twist }
 import ./levels { Level }
 import ./motion
 import ./route { Crossing }
+import ./saved
+import ./solver { Hint }
 import ./terrain
 
 // What the page has to say about the player's last action, apart from the cable's own state.
@@ -14,7 +15,7 @@ pub type Notice = quiet | out_of_crossings | hint(Hint)
 pub type Trial = waiting | walking | finished
 
 pub helper attempt(level: Level) {
-  pub var cable: Cable = level.start
+  pub var cable: Cable = saved.record.cable_for(level)
   var history = undo.History<Cable>.new()
   pub var notice = Notice.quiet
   pub var trial = Trial.waiting
@@ -84,6 +85,7 @@ pub helper attempt(level: Level) {
   }
 
   fn after_change() {
+    saved.keep_draft(level.id, @cable)
     @notice = :quiet
     @trial = :waiting
     @walked = 0.0
@@ -91,6 +93,9 @@ pub helper attempt(level: Level) {
 
   pub fn send() {
     if @trial == :walking { return }
+
+    // A pass is saved as the walk begins, so that leaving early doesn't lose it.
+    saved.note_trial(level.id, @cable)
     @notice = :quiet
     @walked = 0.0
     @trial = :walking

@@ -20,6 +20,12 @@ pub fn find(id: Str) -> Level? {
   wild(try Grade.from_name(grade_name), number)
 }
 
+// The next bridge of the journey, if there is one.
+pub fn after(level: Level) -> Level? {
+  at = try journey.find_where(it => it.id == level.id)
+  journey.get(at + 1)
+}
+
 pub fn wild_id(grade: Grade, number: Int) -> Text { "{grade.name}-{number}" }
 
 fn wild(grade: Grade, number: Int) -> Level {

@@ -3,6 +3,7 @@ import icons { Icon }
 import ./attempt { attempt }
 import ./bridge { share }
 import ./cable { Cable }
+import ./levels { Level }
 import ./route { Crossing }
 import ./words
 
@@ -66,6 +67,14 @@ pub view Send(game: attempt) {
     <Icon name={if @is_walking { icons.fast_forward } else { icons.footprints }}/>
     if @is_walking { "Skip the walk" } else { "Send the procession" }
   </button>
+}
+
+pub view Onward(level: Level) {
+  if levels.after(level) is some(next) {
+    <a class="button primary" href="/?bridge={next.id}">
+      "Next bridge" <Icon name={icons.arrow_right}/>
+    </a>
+  }
 }
 
 // The crossings that have been made, and an empty place for each one that's left.

@@ -1,5 +1,5 @@
 import test_tabs { css }
-import ./reading { message, open_bridge, strengths, tags, working }
+import ./reading { message, open_bridge, send_and_skip, strengths, tags, working }
 
 with test_tabs
 
@@ -38,8 +38,7 @@ test "a refused crossing leaves nothing to undo" {
 test "undo takes back a pass, with its bunting" {
   tab = open_bridge("1")
   tab.click("Cross red and gold after section 1")
-  tab.click("Send the procession")
-  tab.click("Skip the walk")
+  send_and_skip(tab)
   tab.click("Undo")
   expect message(tab) == "1 section is too weak." and tab.count(css(".pennant")) == 0
 }

@@ -1,5 +1,5 @@
 import test_tabs { BrowserTab, css, wait }
-import ./reading { message, open_bridge }
+import ./reading { message, open_bridge, send_and_skip }
 
 with test_tabs
 
@@ -29,8 +29,7 @@ test "a pass with crossings to spare says how few it takes" {
   tab = open_bridge("1")
   tab.click("Cross red and gold after section 1")
   tab.click("Cross gold and red after section 4")
-  tab.click("Send the procession")
-  tab.click("Skip the walk")
+  send_and_skip(tab)
   expect message(tab) == "Everyone is across, on 2 crossings! It can be done with 1."
 }
 
@@ -49,16 +48,14 @@ test "nobody steps onto the first weak section, and it alone is marked" {
 test "a cord that falls short stops the procession, though the rest bear the load" {
   tab = open_bridge("3")
   tab.click("Cross red and gold after section 3")
-  tab.click("Send the procession")
-  tab.click("Skip the walk")
+  send_and_skip(tab)
   expect message(tab) == "The llama stops at section 6: a cord has run out."
 }
 
 test "a change to the cable calls the procession back, and clears the mark" {
   tab = open_bridge("1")
   tab.set_frame_rate(10)
-  tab.click("Send the procession")
-  tab.click("Skip the walk")
+  send_and_skip(tab)
   expect tab.count(css(".marked")) == 1
   tab.click("Cross red and gold after section 1")
   expect tab.count(css(".marked")) == 0 and tab.count(css(".flag")) == 0

@@ -14,3 +14,8 @@ pub fn tags(tab: BrowserTab) -> List<Text> { tab.texts(css(".tag")) }
 pub fn units(tab: BrowserTab, dye: Str, role: Str) -> Text {
   tab.texts(css(".cord.dye-{dye}.{role} text")).join("")
 }
+
+pub fn send_and_skip(tab: BrowserTab) {
+  tab.click("Send the procession")
+  tab.click("Skip the walk")
+}

@@ -2,9 +2,11 @@
 //
 // Cords, lanes, sections and units are all counted from 0, and each cord starts in the lane of its
 // own number. Joint j lies between sections j and j + 1, and has room for one crossing.
+import json { Json }
 
 // Two neighboring cords change places. Each is named by the lane in which it arrives.
 pub data Crossing { upper: Size, under: Size } where upper == under + 1 or under == upper + 1
+pub Crossing is Json
 
 // The crossing at each joint, if it has one.
 pub type Plan = List<Crossing?>

@@ -1,0 +1,36 @@
+// The bar across the top, with a knot on a cord for each bridge of the journey.
+import ./levels { Level }
+import ./record { Medal }
+import ./saved
+
+pub view Masthead(current_id: Str) {
+  <header>
+    <h1>"Twist the Grass Cable"</h1>
+    <nav aria-label="The journey">
+      for level in levels.journey key level.id {
+        <Stop level={level} is_current={level.id == current_id}/>
+      }
+    </nav>
+  </header>
+}
+
+view Stop(level: Level, is_current: Bool) {
+  live medal = saved.record.medal(level)
+  live name = "{level.title}{remark(@medal)}"
+
+  <a
+    class="stop {@medal.name}"
+    href="/?bridge={level.id}"
+    aria-label="{level.id}. {@name}"
+    aria-current={if is_current { "page" }}
+    data-tip={@name}
+  >
+    {level.id}
+  </a>
+}
+
+table remark(medal: Medal) -> Str {
+  :unbuilt => ""
+  :built   => ", built"
+  :finest  => ", built with the fewest crossings"
+}

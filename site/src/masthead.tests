@@ -1,0 +1,74 @@
+import test_tabs { BrowserTab, css, open_tab }
+import ./reading { message, open_bridge, send_and_skip, tags }
+
+with test_tabs
+
+fn medals(tab: BrowserTab) -> (List<Text>, List<Text>) {
+  (tab.texts(css(".stop.built")), tab.texts(css(".stop.finest")))
+}
+
+test "a pass earns a ring, the fewest crossings fill it, and a worse pass takes nothing away" {
+  tab = open_tab("/")
+  tab.click("Cross red and gold after section 4")
+  send_and_skip(tab)
+  expect medals(tab) == ([], []) and not tab.is_visible("Next bridge")
+
+  tab.click("Cross red and gold after section 1")
+  expect medals(tab) == ([], [])
+  send_and_skip(tab)
+  expect medals(tab) == (["1"], []) and tab.is_visible("The First Twist")
+
+  tab.click("Remove gold over red after section 4")
+  send_and_skip(tab)
+  expect medals(tab) == ([], ["1"])
+
+  tab.click("Undo")
+  send_and_skip(tab)
+  expect medals(tab) == ([], ["1"])
+
+  tab.click("Next bridge")
+  expect tab.is_visible("The Outer Lanes") and tab.texts(css("[aria-current]")) == ["2"]
+  expect tags(tab).is_empty() and tab.is_disabled("Undo")
+}
+
+test "leaving in the middle of a walk keeps the pass, and the page reopens at the next bridge" {
+  tab = open_tab("/")
+  tab.click("Cross red and gold after section 1")
+  tab.click("Send the procession")
+  tab.click("5. Market Road")
+  expect message(tab) == "2 sections are too weak."
+  expect tab.is_visible("1. The First Twist, built with the fewest crossings")
+  expect open_tab("/").is_visible("The Outer Lanes")
+}
+
+test "each bridge keeps its own crossings, through a reload and in another tab" {
+  tab = open_bridge("3")
+  other = open_bridge("4")
+  tab.click("Cross red and gold after section 2")
+  other.click("Remove red over gold after section 2")
+  tab.click("Cross red and blue after section 4")
+  tab.click("Undo")
+  tab.reload()
+  expect tags(tab) == ["2–3"]
+  tab.click("4. The Apprentice's Tangle")
+  expect tags(tab) == ["3–4", "5–6"]
+}
+
+test "a saved draft that doesn't fit its bridge is passed over" {
+  crossing = `{"upper":0,"under":1}`
+  draft = each(
+    "[{crossing}]",
+    "[{crossing},{crossing},{crossing},null]",
+    `[{"upper":1,"under":2},null,null,null]`,
+    `[{"upper":0,"under":0},null,null,null]`,
+    "nonsense",
+  )
+
+  tab = open_bridge("1")
+  tab.store(:local, "grass-cable", `{"drafts":{"1":` + "[null,{crossing},null,null]}}")
+  tab.reload()
+  expect tags(tab) == ["2–3"]
+  tab.store(:local, "grass-cable", `{"drafts":{"1":` + draft + "}}")
+  tab.reload()
+  expect tags(tab).is_empty() and message(tab) == "1 section is too weak."
+}
