@@ -26,6 +26,9 @@ pub fn after(level: Level) -> Level? {
   journey.get(at + 1)
 }
 
+// The grade of a wild gorge, or none for a bridge of the journey.
+pub fn grade_of(level: Level) -> Grade? { Grade.from_name(level.id.cut('-').0) }
+
 pub fn wild_id(grade: Grade, number: Int) -> Text { "{grade.name}-{number}" }
 
 fn wild(grade: Grade, number: Int) -> Level {

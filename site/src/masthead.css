@@ -8,6 +8,7 @@ header {
 }
 
 h1 { margin: 0; color: var(--straw); font: 700 1.3rem var(--font-heading); white-space: nowrap }
+.extras { display: flex; justify-content: end }
 
 nav {
   display: flex;

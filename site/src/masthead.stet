@@ -2,6 +2,7 @@
 import ./levels { Level }
 import ./record { Medal }
 import ./saved
+import ./wilds { WildMenu }
 
 pub view Masthead(current_id: Str) {
   <header>
@@ -11,6 +12,7 @@ pub view Masthead(current_id: Str) {
         <Stop level={level} is_current={level.id == current_id}/>
       }
     </nav>
+    <div class="extras"><WildMenu/></div>
   </header>
 }
 

@@ -5,6 +5,7 @@ import ./bridge { share }
 import ./cable { Cable }
 import ./levels { Level }
 import ./route { Crossing }
+import ./wilds
 import ./words
 
 pub view Status(game: attempt) {
@@ -69,11 +70,16 @@ pub view Send(game: attempt) {
   </button>
 }
 
+// The journey's last bridge leads on to the wild gorges.
 pub view Onward(level: Level) {
   if levels.after(level) is some(next) {
-    <a class="button primary" href="/?bridge={next.id}">
+    <a class="button primary onward" href="/?bridge={next.id}">
       "Next bridge" <Icon name={icons.arrow_right}/>
     </a>
+  } else {
+    <button class="primary onward" on.click={wilds.explore(levels.grade_of(level) else :fearsome)}>
+      "Find a new gorge" <Icon name={icons.arrow_right}/>
+    </button>
   }
 }
 

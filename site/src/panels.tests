@@ -1,5 +1,5 @@
 import test_tabs { css }
-import ./reading { message, open_bridge, send_and_skip, strengths, tags, working }
+import ./reading { follow_hints, message, open_bridge, send_and_skip, strengths, tags, working }
 
 with test_tabs
 
@@ -63,14 +63,7 @@ test "a hint goes when the cable is changed elsewhere" {
 
 test "pressing where the hints point solves every bridge of the journey" {
   tab = open_bridge("{each(1..=12)}")
-  for _ in 0..8 {
-    if tab.is_disabled("Hint") { break }
-    tab.click("Hint")
-    for _ in 0..2 {
-      if tab.count(css(".beacon")) == 1 { tab.click(css(".beacon")) }
-    }
-  }
-
+  follow_hints(tab)
   expect message(tab) == "Every section holds, and every cord reaches."
 }
 

@@ -19,3 +19,14 @@ pub fn send_and_skip(tab: BrowserTab) {
   tab.click("Send the procession")
   tab.click("Skip the walk")
 }
+
+// Presses wherever the hints point, until the cable passes. A knot may need a second press.
+pub fn follow_hints(tab: BrowserTab) {
+  for _ in 0..10 {
+    if tab.is_disabled("Hint") { return }
+    tab.click("Hint")
+    for _ in 0..2 {
+      if tab.count(css(".beacon")) == 1 { tab.click(css(".beacon")) }
+    }
+  }
+}
