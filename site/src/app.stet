@@ -1,8 +1,11 @@
 // Twist the Grass Cable: cross the cords until every section of the bridge is strong enough.
 import router
+import widgets/shortcuts
 import widgets/tooltips
 import ./attempt { attempt }
 import ./bench { Bench }
+import ./commands { Order }
+import ./help
 import ./levels { Level }
 import ./masthead { Masthead }
 import ./panels
@@ -20,8 +23,22 @@ view Page() {
 
 view Game(level: Level) {
   live game = attempt(level)
+  var listener = shortcuts.Listener()
 
-  <div class="page dark">
+  fn obey(order: Order) {
+    match order {
+      :send => @game.send()
+      :hint => @game.give_hint()
+      :undo => @game.take_back()
+      :redo => @game.redo()
+      :help => help.open()
+    }
+  }
+
+  <div
+    class="page dark"
+    on.keydown={if @listener.press(event, commands.all) is some(order) { obey(order) }}
+  >
     <title>"{level.title} · Twist the Grass Cable"</title>
     <Masthead current_id={level.id}/>
     <main class="game">

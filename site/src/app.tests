@@ -1,5 +1,5 @@
 import test_tabs { css }
-import ./reading { open_bridge, strengths, units, weak_sections }
+import ./reading { message, open_bridge, tags, strengths, units, weak_sections }
 
 with test_tabs
 
@@ -18,4 +18,30 @@ test "an address that names no bridge says so, and leads back" {
   expect tab.is_visible("There's no bridge at this address.")
   tab.click("Back to the journey")
   expect tab.is_visible("The First Twist")
+}
+
+test "the shortcuts do what the help says, with nothing in focus" {
+  tab = open_bridge("1")
+  tab.press("h")
+  expect message(tab).starts_with("Hint:")
+  tab.click(css(".beacon"))
+  tab.press("ctrl+z")
+  expect tags(tab).is_empty()
+  tab.press("ctrl+shift+z")
+  expect tags(tab).size == 1
+  tab.press("p")
+  expect message(tab) == "The procession sets out…"
+}
+
+test "the help opens and closes, and keeps its keys from the game" {
+  tab = open_bridge("1")
+  tab.press("?")
+  tab.press("p")
+  tab.click("Back to the bridge")
+  expect message(tab) == "1 section is too weak."
+
+  tab.click("How to play")
+  expect tab.is_visible("Back to the bridge")
+  tab.press("escape")
+  expect not tab.is_visible("Back to the bridge")
 }

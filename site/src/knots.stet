@@ -1,30 +1,78 @@
 // The buttons between the cords, which make, flip and undo crossings.
+import widgets/list_keys { Axis }
 import ./attempt { attempt }
 import ./layout { Layout }
 import ./words
 
 pub view Knots(game: attempt, layout: Layout) {
-  for joint in 0..layout.sections - 1 {
-    for gap in 0..layout.lanes - 1 {
-      <Knot game={game} layout={layout} joint={joint} gap={gap}/>
+  // The knots are a single stop for Tab, which comes to this joint and gap.
+  var current: (Size, Size) = (0, 0)
+
+  fn move_focus(key: KeyEvent) {
+    (along, across) = if layout.is_tall { (Axis.column, Axis.row) } else { (Axis.row, Axis.column) }
+    (joint, gap) = @current
+    if key.ctrl or key.alt or key.meta { return }
+    if list_keys.move_for(key.key, along) is some(move) {
+      Window.focus(knot_id(step(move, joint, layout.sections - 1), gap))
+    } else if list_keys.move_for(key.key, across) is some(move) {
+      Window.focus(knot_id(joint, step(move, gap, layout.lanes - 1)))
+    } else {
+      return
     }
+
+    key.prevent_default()
   }
+
+  <g role="group" aria-label="Places to cross the cords" on.keydown={move_focus(event)}>
+    for joint in 0..layout.sections - 1 {
+      for gap in 0..layout.lanes - 1 {
+        <Knot
+          game={game}
+          layout={layout}
+          joint={joint}
+          gap={gap}
+          is_current={@current == (joint, gap)}
+          on.arrive={@current = (joint, gap)}
+        />
+      }
+    }
+  </g>
 }
 
-view Knot(game: attempt, layout: Layout, joint: Size, gap: Size) {
+fn knot_id(joint: Size, gap: Size) -> Text { "knot-{joint}-{gap}" }
+
+fn step(move: list_keys.Move, from: Size, count: Size) -> Size {
+  list_keys.item_after(move, from, count, :stop, _ => true) else from
+}
+
+view Knot(game: attempt, layout: Layout, joint: Size, gap: Size, is_current: Bool, on.arrive) {
   live at = layout.point(layout.joint(joint), layout.gap(gap))
   live is_crossed = game.cable.plan[joint]?.gap() == gap
-  live is_hinted = game.notice is :hint(step)
-    and step.joint == joint
-    and (if step.crossing is some(wanted) { wanted.gap() == gap } else { @is_crossed })
+  live is_hinted = game.notice is :hint(hint)
+    and hint.joint == joint
+    and (if hint.crossing is some(wanted) { wanted.gap() == gap } else { @is_crossed })
+
+  fn press(key: KeyEvent) {
+    match key.key {
+      "Enter" | " " => game.twist(joint, gap)
+      "Delete" | "Backspace" if @is_crossed => game.set(joint, none)
+      else => return
+    }
+
+    key.prevent_default()
+  }
 
   <g
+    id="knot-{joint}-{gap}"
     class="knot"
     class.crossed={@is_crossed}
     role="button"
     aria-label={words.knot_name(game.cable, joint, gap)}
     transform="translate({@at.written()})"
+    tabindex={if is_current { 0 } else { -1 }}
+    on.focus={on.arrive()}
     on.click={game.twist(joint, gap)}
+    on.keydown={press(event)}
   >
     <rect x="-28" y="-28" width="56" height="56"/>
     if @is_hinted { <circle class="beacon" r="20"/> }

@@ -68,3 +68,24 @@ test "a thin patch glides to its new place, even if the crossing is flipped on t
   wait(1s)
   expect frail_patch(tab) == (some("386"), some("115"))
 }
+
+test "the arrows move among the knots and stop at the edges, Enter twists and Delete removes" {
+  tab = open_bridge("3")
+  tab.focus("Cross red and gold after section 1")
+  for key in ["left", "up", "right", "right", "down", "down"] { tab.press(key) }
+  expect tab.is_focused("Cross gold and blue after section 3")
+  expect tab.count(css(`.knot[tabindex="0"]`)) == 1
+
+  tab.press("up")
+  tab.press("enter")
+  tab.press("space")
+  expect tab.is_focused("Crossed gold over red after section 3")
+
+  // Delete belongs to the knot that has the crossing, and not to its neighbor.
+  tab.press("down")
+  tab.press("delete")
+  expect tags(tab) == ["3–4"]
+  tab.press("up")
+  tab.press("delete")
+  expect tags(tab).is_empty()
+}

@@ -1,4 +1,5 @@
 // The bar across the top, with a knot on a cord for each bridge of the journey.
+import ./help { Help }
 import ./levels { Level }
 import ./record { Medal }
 import ./saved
@@ -12,7 +13,7 @@ pub view Masthead(current_id: Str) {
         <Stop level={level} is_current={level.id == current_id}/>
       }
     </nav>
-    <div class="extras"><WildMenu/></div>
+    <div class="extras"><WildMenu/><Help/></div>
   </header>
 }
 
