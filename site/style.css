@@ -41,5 +41,25 @@ body { background: var(--cloth) }
   padding: 0.5rem 1.5rem;
 }
 
-.bench-frame { display: flex; flex: 0 1 auto; min-height: 0; max-height: 47dvh; padding: 0 1.25rem }
+.bench-frame { display: flex; flex: 0 1 auto; min-height: 0; max-height: max(49dvh, 19rem); padding: 0 1.25rem }
 .lost { display: grid; flex: 1; gap: 1.5rem; place-content: center; justify-items: center }
+
+/* Here the cable runs down the page, and the controls stay in reach at the bottom. */
+@media (max-width: 640px), (max-width: 900px) and (orientation: portrait) {
+  .page { height: auto; min-height: 100dvh }
+  .bar { gap: 0.4rem 0.5rem; padding-inline: 0.75rem }
+  .details { display: contents }
+  .bench-frame { order: 1; max-height: none; padding: 0 0.4rem 0.75rem }
+
+  .controls {
+    position: sticky;
+    bottom: 0;
+    order: 3;
+    flex-wrap: wrap;
+    margin-top: auto;
+    border-top: 1px solid #4b392e;
+    background: #1d1411;
+  }
+
+  :root { scroll-padding-block: 3rem 8rem }
+}

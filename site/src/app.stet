@@ -43,14 +43,14 @@ view Game(level: Level) {
     <Masthead current_id={level.id}/>
     <main class="game">
       <Scene level={level} game={@game}/>
-      <div class="bar">
+      <div class="bar controls">
         <panels.Status game={@game}/>
         <panels.Tools game={@game}/>
         <panels.Send game={@game}/>
         if @game.has_crossed { <panels.Onward level={level}/> }
       </div>
       <div class="bench-frame"><Bench game={@game}/></div>
-      <div class="bar">
+      <div class="bar details">
         <panels.Crossings game={@game}/>
         <panels.Working cable={@game.cable} at={@game.inspected}/>
       </div>

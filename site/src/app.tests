@@ -1,4 +1,4 @@
-import test_tabs { css }
+import test_tabs { css, open_blank_tab }
 import ./reading { message, open_bridge, tags, strengths, units, weak_sections }
 
 with test_tabs
@@ -44,4 +44,22 @@ test "the help opens and closes, and keeps its keys from the game" {
   expect tab.is_visible("Back to the bridge")
   tab.press("escape")
   expect not tab.is_visible("Back to the bridge")
+}
+
+test "on a phone the cable runs down the page, fits its width, and can be played by touch" {
+  tab = open_blank_tab()
+  tab.add_touch_screen()
+  tab.resize(360, 740)
+  tab.visit("/?bridge=12")
+  expect tab.count(css(".bench.tall")) == 1 and not tab.overflows_horizontally(css("html"))
+  tab.tap("Cross red and gold after section 9")
+  expect tags(tab) == ["9–10"]
+
+  // The down arrow follows the cable, whichever way it runs.
+  tab.focus("Cross red and gold after section 1")
+  tab.press("down")
+  expect tab.is_focused("Cross red and gold after section 2")
+
+  tab.resize(1280, 720)
+  expect tab.count(css(".bench.tall")) == 0 and tags(tab) == ["9–10"]
 }

@@ -1,6 +1,7 @@
 .bench {
   display: block;
   width: 100%;
+  margin-inline: auto;
   text-anchor: middle;
   user-select: none;
   -webkit-user-select: none;

@@ -1,20 +1,35 @@
 // The workbench, on which the cable is stretched between two beams.
 import ./attempt { attempt }
-import ./knots { Knots }
 import ./bridge { share }
 import ./cable { Cable }
 import ./cords { Cords }
+import ./knots { Knots }
 import ./layout { Area, Layout, Point, first_edge, near_bank }
 import ./survey { Section }
 import ./route
 
+// On a narrow screen the cable runs down the page, and style.css arranges the rest to suit.
+fn is_narrow() -> Bool {
+  Window.matches_media("(max-width: 640px), (max-width: 900px) and (orientation: portrait)")
+}
+
 pub view Bench(game: attempt) {
-  live layout = Layout(game.cable.bridge, false)
+  var is_tall = is_narrow()
+  live layout = Layout(game.cable.bridge, @is_tall)
   live size = @layout.point(@layout.length(), @layout.breadth())
   live sections = game.cable.sections()
 
+  task follow_window {
+    loop {
+      await Window.wait_for(["resize"])
+      @is_tall = is_narrow()
+    }
+  }
+
   <svg
     class="bench"
+    class.tall={@is_tall}
+    style.max-width="{@size.x * (if @is_tall { 1.15 } else { 1.6 })}px"
     viewBox="0 0 {@size.x} {@size.y}"
     role="group"
     aria-label="The cable"

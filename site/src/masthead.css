@@ -37,3 +37,9 @@ nav {
 .finest { border-color: var(--straw); background: var(--straw); color: #261b17 }
 .stop[aria-current] { box-shadow: 0 0 0 2px var(--cloth), 0 0 0 4px var(--paper) }
 .unbuilt[aria-current] { color: var(--paper) }
+
+@media (max-width: 1060px) {
+  header { grid-template-columns: 1fr auto; padding-inline: 0.75rem }
+  nav { grid-area: 2 / span 2; gap: 0; justify-content: space-between; padding-inline: 0 }
+  .stop { width: min(1.85rem, 7vw); height: min(1.85rem, 7vw); font-size: 0.8rem }
+}

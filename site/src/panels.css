@@ -17,3 +17,26 @@
 
 .working { margin: 0; color: var(--faded); font-size: 1rem; font-variant-numeric: tabular-nums }
 .working b { padding: 0.05em 0.35em; border-radius: 0.35em; background: var(--dye); color: #1d1411 }
+
+/* Nothing above the cable may change its height, or the knots would move under the finger. */
+@media (max-width: 640px), (max-width: 900px) and (orientation: portrait) {
+  .crossings { order: 2; justify-content: center; padding: 0 0.75rem 1rem }
+
+  .working {
+    position: sticky;
+    top: 0;
+    z-index: 1;
+    align-content: center;
+    height: 2.9rem;
+    padding-inline: 0.5rem;
+    background: var(--cloth);
+    font-size: 0.88rem;
+    text-align: center;
+  }
+}
+
+@media (max-width: 640px) {
+  .message { flex-basis: 100%; font-size: 1rem }
+  .send, .onward { flex: 1; min-width: 0; white-space: nowrap }
+  .send:has(+ .onward) { display: none }
+}

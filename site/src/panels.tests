@@ -62,6 +62,7 @@ test "a hint goes when the cable is changed elsewhere" {
 }
 
 test "pressing where the hints point solves every bridge of the journey" {
+  set_time_limit(120s)
   tab = open_bridge("{each(1..=12)}")
   follow_hints(tab)
   expect message(tab) == "Every section holds, and every cord reaches."

@@ -19,3 +19,10 @@ hgroup {
 
 h2 { margin: 0; font: 700 1.7rem/1.2 var(--font-heading) }
 p { margin: 0.1rem 0 0; color: inherit; font-size: 1rem; text-wrap: balance }
+
+@media (max-width: 640px), (max-width: 900px) and (orientation: portrait) {
+  .scene { flex: none; min-height: 0; padding-bottom: max(7.6rem, 24vw) }
+  svg { height: max(9.4rem, 30vw) }
+  h2 { font-size: 1.45rem }
+  p { font-size: 0.92rem }
+}

@@ -6,7 +6,14 @@ import ./scenery
 import ./span
 
 pub view Scene(level: Level, game: attempt) {
-  <section class="scene {level.sky.name}">
+  // On a phone, the player may have scrolled far down the cable.
+  task show_walk {
+    run while game.trial == :walking
+
+    Window.scroll_into_view("scene")
+  }
+
+  <section id="scene" class="scene {level.sky.name}">
     <svg
       viewBox="0 0 1600 320"
       preserveAspectRatio="xMidYMax slice"
