@@ -32,6 +32,7 @@ body { background: var(--cloth) }
 .game { display: flex; flex: 1; flex-direction: column; min-height: 0 }
 .bar {
   display: flex;
+  flex: none;
   gap: 0.5rem 1.5rem;
   align-items: center;
   justify-content: space-between;
@@ -43,6 +44,11 @@ body { background: var(--cloth) }
 
 .bench-frame { display: flex; flex: 0 1 auto; min-height: 0; max-height: max(49dvh, 19rem); padding: 0 1.25rem }
 .lost { display: grid; flex: 1; gap: 1.5rem; place-content: center; justify-items: center }
+
+/* The masthead takes two rows here, so a short window scrolls before the cable gets tiny. */
+@media (max-width: 1060px) {
+  .page { min-height: 45rem }
+}
 
 /* Here the cable runs down the page, and the controls stay in reach at the bottom. */
 @media (max-width: 640px), (max-width: 900px) and (orientation: portrait) {

@@ -13,7 +13,7 @@
 .column.weak { --tone: var(--weak) }
 .ground { fill: #fff; fill-opacity: 0.035; transition: fill 0.3s, fill-opacity 0.3s }
 .weak .ground { fill: #e8432c; fill-opacity: 0.24 }
-.ordinal { fill: var(--faded); font-size: 12px }
+.ordinal { fill: var(--faded); font-size: 14px }
 .inspected .ground { stroke: var(--paper); stroke-opacity: 0.3; stroke-width: 1.2 }
 .marked .ground { stroke: var(--weak); stroke-opacity: 1; stroke-width: 2.5 }
 .marked .ordinal { fill: #fff; font-weight: 700 }
@@ -23,7 +23,7 @@
 .track { fill: #000; fill-opacity: 0.45 }
 .filled { fill: var(--tone); transition: width 0.4s }
 .notch { fill: var(--paper) }
-.load { fill: var(--faded); font-size: 13px }
+.load { fill: var(--faded); font-size: 14px }
 .weak .load { fill: var(--paper) }
 
 .outer-lane { fill: var(--straw); fill-opacity: 0.07; pointer-events: none }

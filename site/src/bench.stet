@@ -6,6 +6,7 @@ import ./cords { Cords }
 import ./knots { Knots }
 import ./layout { Area, Layout, Point, first_edge, near_bank }
 import ./survey { Section }
+import ./words
 import ./route
 
 // On a narrow screen the cable runs down the page, and style.css arranges the rest to suit.
@@ -26,6 +27,9 @@ pub view Bench(game: attempt) {
     }
   }
 
+  <ul class="sr-only">
+    for cord in 0..@layout.lanes { <li>{words.cord_summary(game.cable, cord)}</li> }
+  </ul>
   <svg
     class="bench"
     class.tall={@is_tall}

@@ -55,7 +55,7 @@ view Unit(cord: Cord, spine: List<Point>, unit: Int) {
   <g class="unit" class.frail={cord[unit] == 1}>
     <path class="twists" d={rope.outline(cord, spine, unit)}/>
     if cord[unit] > 1 { <path class="sheen" d={rope.sheen(cord, spine, unit)}/> }
-    <circle cx={@middle.x} cy={@middle.y} r="9.5"/>
+    <circle cx={@middle.x} cy={@middle.y} r="10"/>
     <text x={@middle.x} y={@middle.y}>"{cord[unit]}"</text>
   </g>
 }

@@ -13,7 +13,9 @@ pub view Knots(game: attempt, layout: Layout) {
     (joint, gap) = @current
     if key.ctrl or key.alt or key.meta { return }
     if list_keys.move_for(key.key, along) is some(move) {
-      Window.focus(knot_id(step(move, joint, layout.sections - 1), gap))
+      next = step(move, joint, layout.sections - 1)
+      Window.focus(knot_id(next, gap))
+      game.inspect(next + 1)
     } else if list_keys.move_for(key.key, across) is some(move) {
       Window.focus(knot_id(joint, step(move, gap, layout.lanes - 1)))
     } else {

@@ -1,5 +1,5 @@
 import test_tabs { BrowserTab, css, wait }
-import ./reading { message, open_bridge, strengths, tags, units, weak_sections }
+import ./reading { message, open_bridge, strengths, tags, units, weak_sections, working }
 
 with test_tabs
 
@@ -72,7 +72,7 @@ test "a thin patch glides to its new place, even if the crossing is flipped on t
 test "the arrows move among the knots and stop at the edges, Enter twists and Delete removes" {
   tab = open_bridge("3")
   tab.focus("Cross red and gold after section 1")
-  for key in ["left", "up", "right", "right", "down", "down"] { tab.press(key) }
+  for key in ["left", "up", "right", "right", "right", "left", "down", "down"] { tab.press(key) }
   expect tab.is_focused("Cross gold and blue after section 3")
   expect tab.count(css(`.knot[tabindex="0"]`)) == 1
 
@@ -88,4 +88,21 @@ test "the arrows move among the knots and stop at the edges, Enter twists and De
   tab.press("up")
   tab.press("delete")
   expect tags(tab).is_empty()
+}
+
+test "the sum follows the arrows to the section beyond the knot" {
+  tab = open_bridge("3")
+  tab.focus("Cross red and gold after section 1")
+  tab.press("right")
+  expect working(tab).starts_with("Section 3:")
+}
+
+test "a screen reader is told each cord's strengths, and what it has to spare" {
+  tab = open_bridge("3")
+  tab.click("Cross red and gold after section 3")
+  expect tab.texts(css(".sr-only li")) == [
+    "The red cord starts in lane 1, runs 3 3 4 1 3 4, and is 1 short.",
+    "The gold cord starts in lane 2, runs 4 4 4 3 4 4 4, and has 1 to spare.",
+    "The blue cord starts in lane 3, runs 3 3 3 3 3 3, and has 0 to spare.",
+  ]
 }

@@ -65,7 +65,7 @@ pub const journey: List<Level> = [
   level_of(
     "1",
     "The First Twist",
-    "Two thin patches lie side by side. Cross the cords before them, and the one on top slides along.",
+    "Press a + before the two thin patches to cross the cords. The one on top slides its patch out of line.",
     :dawn,
     span(2, "441444 441444", [10, 10, 10, 10, 10]),
   ),

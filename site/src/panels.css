@@ -1,4 +1,4 @@
-.message { flex: 1; margin: 0; font-size: 1.06rem; font-weight: 600; line-height: 1.3 }
+.message { flex: 1; margin: 0; font-size: 1.06rem; font-weight: 600; line-height: 1.2 }
 .alarm { color: var(--weak) }
 .advice { color: var(--straw) }
 .glad { color: var(--sound) }
@@ -6,7 +6,7 @@
 .tools { display: flex; gap: 0.15rem }
 .send { min-width: 12rem }
 
-.crossings { display: flex; flex-wrap: wrap; gap: 0.4rem; align-items: center; outline: none }
+.crossings { display: flex; flex: none; flex-wrap: wrap; gap: 0.4rem; align-items: center; outline: none }
 .tally { margin-inline-end: 0.35rem; color: var(--faded) }
 .tag, .unused { height: 2rem; min-height: 0; border-radius: 1rem }
 .tag { gap: 0.35rem; padding: 0 0.55rem 0 0.7rem; background: #3d2d25; color: var(--paper) }
@@ -15,7 +15,7 @@
 .tag path { fill: none; stroke: var(--dye); stroke-width: 4; stroke-linecap: round }
 .unused { width: 2rem; border: 1.5px dashed #7b6553 }
 
-.working { margin: 0; color: var(--faded); font-size: 1rem; font-variant-numeric: tabular-nums }
+.working { margin: 0; color: var(--faded); font-size: 1rem; text-wrap: balance }
 .working b { padding: 0.05em 0.35em; border-radius: 0.35em; background: var(--dye); color: #1d1411 }
 
 /* Nothing above the cable may change its height, or the knots would move under the finger. */

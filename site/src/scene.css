@@ -1,5 +1,14 @@
 .scene { position: relative; flex: 1 1 0; min-height: 13.5rem; background: var(--zenith) }
 
+/* A woven band divides the gorge from the workbench. */
+.scene::after {
+  content: "";
+  position: absolute;
+  inset: auto 0 0;
+  height: 5px;
+  background: repeating-linear-gradient(115deg, #b5432f 0 14px, #d8a944 14px 20px, #2f7f7a 20px 34px, #e9dcc2 34px 40px);
+}
+
 /* A taller picture is cropped more at its sides, so extra height goes to plain sky. */
 svg { position: absolute; bottom: 0; width: 100%; height: min(100%, max(25vw, 12rem)) }
 

@@ -19,13 +19,13 @@
 .thatch { fill: var(--turf) }
 .door { fill: var(--door, #33231c) }
 
-.condor { fill: #1d1826; opacity: 0.75; transform: translate(1120px, 118px) }
+.condor { fill: #1d1826; opacity: 0.75; transform: translate(1210px, 140px) }
 
 @media (prefers-reduced-motion: no-preference) {
   .condor { animation: soar 26s ease-in-out infinite alternate }
 }
 
 @keyframes soar {
-  50% { transform: translate(1290px, 132px) rotate(7deg) scale(0.85) }
+  50% { transform: translate(1320px, 150px) rotate(7deg) scale(0.85) }
   to { transform: translate(1450px, 112px) rotate(-6deg) scale(0.6) }
 }

@@ -31,7 +31,7 @@ pub view Backdrop(sky: Sky) {
   />
   <path
     class="snow"
-    d="M205 66L246 100L222 94L210 108L194 92L164 96ZM1460 70L1498 98L1474 95L1462 110L1446 94L1414 101ZM1090 122L1122 135L1100 135L1088 143L1078 135L1060 136Z"
+    d="M205 66L246 100L222 94L210 108L194 92L164 96ZM1460 70L1498 98L1474 95L1462 110L1446 94L1414 101Z"
   />
   <path
     class="hills"

@@ -86,3 +86,11 @@ pub fn advice(cable: Cable, hint: Hint) -> Text {
   crossing = hint.crossing else return "Hint: remove the crossing {joint_name(hint.joint)}."
   "Hint: put {crossing_name(cable, hint.joint, crossing)} {joint_name(hint.joint)}."
 }
+
+// What the drawing of a cord shows, for someone who can't see it.
+pub fn cord_summary(cable: Cable, cord: Size) -> Text {
+  strengths = cable.bridge.cords[cord].map(strength => "{strength}").join(" ")
+  spare = cable.spare(cord)
+  ending = if spare < 0 { "is {-spare} short" } else { "has {spare} to spare" }
+  "The {dye_of(cord).name} cord starts in lane {cord + 1}, runs {strengths}, and {ending}."
+}
