@@ -1,6 +1,6 @@
 // The cable that the player is working on, and the changes that can be made to it.
 import ./bridge { Bridge }
-import ./route { Crossing, Plan, count_crossings }
+import ./route { Crossing, Plan, count_crossings, lane_at }
 import ./survey { Section, Verdict }
 
 // Only this file can change a cable, so these claims hold whatever the page does.
@@ -17,11 +17,23 @@ fn fits(joint: Crossing?, bridge: Bridge) -> Bool {
 
 // Returns none if the plan isn't one that this bridge allows, as a saved one may not be.
 pub fn Cable.of(bridge: Bridge, plan: Plan) -> Cable? {
+  claim (result is not none)
+    == (plan.size == bridge.loads.size - 1
+      and plan.count(it => it is not none) <= bridge.allowance
+      and every joint in plan { fits(joint, bridge) })
   claim if result is some(cable) { cable.bridge == bridge and cable.plan == plan }
 
   if plan.size != bridge.joint_count() or count_crossings(plan) > bridge.allowance { return none }
   if not plan.all(joint => fits(joint, bridge)) { return none }
   Cable { bridge, plan }
+}
+
+// No cord ever leaves the bridge's lanes.
+pub proof fn cords_stay_on(cable: Cable, cord: Int, section: Int) {
+  require 0 <= cord < cable.bridge.cords.size
+  claim 0 <= lane_at(cord, cable.plan, section) < cable.bridge.cords.size
+
+  if section > 0 { cords_stay_on(cable, cord, section - 1) }
 }
 
 pub fn Cable.crossing_count(self) -> Int { count_crossings(@plan) }

@@ -86,3 +86,13 @@ pub proof fn cords_keep_apart(one: Int, other: Int, plan: [Crossing?], section: 
 
   if section > 0 { cords_keep_apart(one, other, plan, section - 1) }
 }
+
+// A crossing changes nothing on the near side of it.
+pub proof fn leaves_near_side(cord: Int, one: [Crossing?], other: [Crossing?], section: Int) {
+  require 0 <= section <= one.size and one.size == other.size
+  require every joint in 0..section { one[joint] == other[joint] }
+  claim lane_at(cord, one, section) == lane_at(cord, other, section)
+  claim times_over(cord, one, section) == times_over(cord, other, section)
+
+  if section > 0 { leaves_near_side(cord, one, other, section - 1) }
+}

@@ -37,7 +37,12 @@ pub fn judge(bridge: Bridge, plan: [Crossing?]) -> Verdict {
     == (all_reach(bridge, plan, plan.size)
       and every at, load in bridge.loads { strength_at(bridge, plan, at) >= load })
 
-  // Otherwise it names a section that's weak, and there's no weak one before that.
+  // Nobody is sent over a weak section, or one in which a cord is missing.
+  claim if result == :passes {
+    every at in 0..bridge.loads.size { not is_weak(bridge, plan, at) }
+  }
+
+  // A failure names a section that's weak, and there's no weak one before that.
   claim if result is :fails_at(first) {
     first < bridge.loads.size
       and is_weak(bridge, plan, first)
