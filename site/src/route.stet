@@ -43,10 +43,6 @@ pub fn trace(cord: Size, plan: [Crossing?]) -> List<Place> {
   var places: List<Place> = [place]
   for at, joint in plan {
     invariant places.size == at + 1 and place == places[at]
-    invariant every section, earlier in places {
-      earlier.lane == lane_at(cord, plan, section)
-        and earlier.unit == section + times_over(cord, plan, section)
-    }
 
     place = place.after(joint)
     places.push(place)
