@@ -63,3 +63,15 @@ test "on a phone the cable runs down the page, fits its width, and can be played
   tab.resize(1280, 720)
   expect tab.count(css(".bench.tall")) == 0 and tags(tab) == ["9–10"]
 }
+
+test "a gauge's bar reaches its notch, at 44, when the section just meets its load" {
+  tab = open_bridge("1")
+  expect tab.attribute(css(".weak .filled"), "width") == "17.6"
+  tab.click("Cross red and gold after section 1")
+  expect tab.count(css(`.filled[width="44"]`)) == 2
+}
+
+test "no run of presses and reloads breaks the page" {
+  set_time_limit(120s)
+  open_bridge(each("1", "4")).run_random_steps(60)
+}

@@ -15,3 +15,8 @@ test "a gorge's number always gives the same gorge, and another number gives ano
   expect gorge(:steep, 7) == gorge(:steep, 7)
   expect gorge(:steep, 7) != gorge(:steep, 8)
 }
+
+// A change to the generator would give a different puzzle to everyone who has saved an address.
+test "a shared gorge is the one that it always was" {
+  expect gorge(:gentle, 12).cords == bridge.cords_from("13443214 3322144341 54442341")
+}

@@ -106,3 +106,16 @@ test "a screen reader is told each cord's strengths, and what it has to spare" {
     "The blue cord starts in lane 3, runs 3 3 3 3 3 3, and has 0 to spare.",
   ]
 }
+
+test "a crossing is drawn where its knot is, with the upper cord on top" {
+  tab = open_bridge("3")
+  tab.click("Cross red and gold after section 3")
+  wait(1s)
+  expect tab.attribute(css(".knot.crossed"), "transform") == "translate(452 86)"
+  expect tab.attribute(css(".spent text"), "x") == "452"
+  expect tab.texts(css(".unit text")).last() == "1"
+  expect tab.count(css(".tag .dye-gold + .dye-red")) == 1
+
+  // The red cord would have ended in the middle lane.
+  expect tab.attribute(css(".shortfall"), "d") == "M740 115L838 115"
+}

@@ -80,3 +80,25 @@ test "the sum is written out for the first weak section, or for the one that's p
   tab.hover("Undo")
   expect working(tab).starts_with("Section 6:")
 }
+
+test "the message counts weak sections apart from cords that fall short" {
+  expect message(open_bridge("8"))
+    == "3 sections are too weak. The blue cord doesn't reach the far side."
+
+  tab = open_bridge("3")
+  tab.click("Cross red and gold after section 5")
+  tab.click("Cross gold and blue after section 1")
+  tab.click("Crossed gold over blue after section 1")
+  expect message(tab).ends_with("The red and blue cords don't reach the far side.")
+}
+
+test "redo clears the mark of a failed walk, and is saved" {
+  tab = open_bridge("1")
+  tab.click("Cross red and gold after section 1")
+  tab.click("Undo")
+  send_and_skip(tab)
+  tab.click("Redo")
+  expect message(tab) == "Every section holds, and every cord reaches."
+  tab.reload()
+  expect tags(tab) == ["1–2"]
+}

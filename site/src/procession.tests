@@ -42,6 +42,7 @@ test "nobody steps onto the first weak section, and it alone is marked" {
   always(() => member_x(tab, "first-child") < 680.0, () => wait(3s))
   expect member_x(tab, "first-child") > 650.0
   expect message(tab) == "The llama stops at section 3: it bears 15 and needs 16."
+  expect tab.attribute(css(".flag"), "transform") == "translate(720 248.2)"
   expect tab.texts(css(".flag")) == ["3"] and tab.texts(css(".marked .ordinal")) == ["3"]
 }
 

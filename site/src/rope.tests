@@ -36,3 +36,8 @@ test "every unit is drawn once and in order, and a bearing one is in its section
     }
   }
 }
+
+test "a cord's thickness goes by the strength of each unit" {
+  radii = [0, 1, 2].map(unit => radius_at([1, 5, 3], unit * twists_per_unit + 3).round_to(1))
+  expect radii == [2.5, 14.1, 8.3]
+}

@@ -15,3 +15,9 @@ test "the bridge in the picture frays at each weak section, and lacks a cord tha
   tab.click("Crossed red over gold after section 3")
   expect tab.count(css(".fraying")) == 0
 }
+
+test "a strand of the deck is as thick as its unit is strong" {
+  tab = open_bridge("3")
+  expect tab.count(css(`.strand.dye-red[stroke-width="1.05"]`)) == 1
+  expect tab.count(css(`.strand.dye-blue[stroke-width="2.55"]`)) == 6
+}
