@@ -60,10 +60,16 @@ pub view Tool(label: Str, icon: icons.Drawing, ...button) {
 pub view Send(game: attempt) {
   live is_walking = game.trial == :walking
 
+  // The second half of a double click would skip the walk that the first half began.
+  fn press(click: PointerEvent) {
+    if click.click_count > 1 { return }
+    if @is_walking { game.skip() } else { game.send() }
+  }
+
   <button
     class="send"
     class.primary={game.verdict == :passes and game.trial == :waiting}
-    on.click={if @is_walking { game.skip() } else { game.send() }}
+    on.click={press(event)}
   >
     <Icon name={if @is_walking { icons.fast_forward } else { icons.footprints }}/>
     if @is_walking { "Skip the walk" } else { "Send the procession" }

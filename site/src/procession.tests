@@ -75,3 +75,9 @@ test "a crossing that's refused during the walk doesn't hide how the walk ends" 
   tab.click("Skip the walk")
   expect message(tab).starts_with("The llama stops")
 }
+
+test "a double click sends the procession, and doesn't skip its walk" {
+  tab = open_bridge("1")
+  tab.double_click("Send the procession")
+  expect message(tab) == "The procession sets out…"
+}
