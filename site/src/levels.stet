@@ -35,7 +35,7 @@ fn wild(grade: Grade, number: Int) -> Level {
   level_of(
     wild_id(grade, number),
     "{grade.title} Gorge {number}",
-    "Nobody has bridged this one before. Send its address to a friend, and they'll get the same cords.",
+    "This gorge is on no map. Send its address to a friend, and they'll get the same cords.",
     Sky.all[number % Sky.all.size],
     gorges.gorge(grade, number),
   )
