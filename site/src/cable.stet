@@ -12,7 +12,7 @@ pub type Cable { pub readonly bridge: Bridge, pub readonly plan: Plan }
   claim every joint in @plan { fits(joint, @bridge) }
 
 // Whether both lanes of a crossing are on the bridge.
-fn fits(joint: Crossing?, bridge: Bridge) -> Bool {
+pub fn fits(joint: Crossing?, bridge: Bridge) -> Bool {
   crossing = joint else return true
   crossing.upper < bridge.cords.size and crossing.under < bridge.cords.size
 }

@@ -85,7 +85,7 @@ pub proof fn cords_keep_apart(one: Int, other: Int, plan: [Crossing?], section: 
 
 // A crossing changes nothing on the near side of it.
 pub proof fn leaves_near_side(cord: Int, one: [Crossing?], other: [Crossing?], section: Int) {
-  require 0 <= section <= one.size and one.size == other.size
+  require 0 <= section <= one.size and section <= other.size
   require every joint in 0..section { one[joint] == other[joint] }
   claim lane_at(cord, one, section) == lane_at(cord, other, section)
   claim times_over(cord, one, section) == times_over(cord, other, section)

@@ -1,10 +1,35 @@
 // Finds the plans that pass, in order to give hints and to rate a puzzle.
 import ./bridge { Bridge }
-import ./cable { Cable }
-import ./route { Crossing, Place, Plan, count_crossings }
+import ./cable { Cable, fits }
+import ./route { Crossing, Place, Plan, count_crossings, lane_at, leaves_near_side }
+import ./survey { carried_by, is_sound, is_weak, strength_at, unit_at }
+
+part proofs/solver
+
+// A plan that can be made on this bridge, and passes by the survey's rules.
+pub spec fn is_answer(bridge: Bridge, plan: [Crossing?]) -> Bool {
+  plan.size == bridge.loads.size - 1
+    and (every joint in plan { fits(joint, bridge) })
+    and is_sound(bridge, plan)
+}
+
+pub spec fn crossings_in(plan: [Crossing?]) -> Int { plan.count(joint => joint is not none) }
+
+// Some plan passes with this many crossings, and nobody could use fewer.
+pub spec fn is_fewest(bridge: Bridge, count: Int) -> Bool {
+  (any plan: Plan { is_answer(bridge, plan) and crossings_in(plan) == count })
+    and every plan: Plan {
+      if is_answer(bridge, plan) { crossings_in(plan) >= count }
+    }
+}
 
 // Every plan that passes with no more than `limit` crossings.
-pub fn solutions(bridge: Bridge, limit: Int) -> List<Plan> {
+pub fn solutions(bridge: Bridge, limit: Size) -> List<Plan> {
+  claim every plan in result { is_answer(bridge, plan) and crossings_in(plan) <= limit }
+  claim every plan: Plan {
+    if is_answer(bridge, plan) and crossings_in(plan) <= limit { result.has(plan) }
+  }
+
   var search = Search { bridge }
   search.extend(List.filled_by(bridge.lane_count(), lane => Place { lane, unit: 0 }), limit)
   search.found
@@ -12,6 +37,13 @@ pub fn solutions(bridge: Bridge, limit: Int) -> List<Plan> {
 
 // The fewest crossings that pass, or none if no plan within the allowance does.
 pub fn fewest(bridge: Bridge) -> Int? {
+  claim if result is some(count) { is_fewest(bridge, count) and count <= bridge.allowance }
+  claim if result is none {
+    every plan: Plan {
+      if is_answer(bridge, plan) { crossings_in(plan) > bridge.allowance }
+    }
+  }
+
   for limit in 0..=bridge.allowance {
     if not solutions(bridge, limit).is_empty() { return limit }
   }
@@ -23,8 +55,15 @@ pub fn fewest(bridge: Bridge) -> Int? {
 type Search { bridge: Bridge, plan: Plan = [], found: List<Plan> = [] }
 
 // `places` has each cord's place in the section that the plan has reached.
-fn Search.extend(edit self, places: [Place], crossings_left: Int) {
-  if not holds(@bridge, places, @bridge.loads[@plan.size]) { return }
+fn Search.extend(edit self, places: [Place], crossings_left: Size) {
+  proved require has_reached(@bridge, @plan, places)
+  claim identical(@bridge, old @bridge) and @plan == old @plan
+  claim every plan: Plan {
+    @found.has(plan) == ((old @found).has(plan) or completes(@bridge, @plan, crossings_left, plan))
+  }
+
+  proof answers_are_not_weak(@bridge, @plan)
+  if not holds(@bridge, @plan, places) { return }
   if @plan.size == @bridge.joint_count() {
     @found.push(@plan)
     return
@@ -33,25 +72,48 @@ fn Search.extend(edit self, places: [Place], crossings_left: Int) {
   @try_joint(none, places, crossings_left)
   if crossings_left <= 0 { return }
   for lane in 1..places.size {
+    invariant identical(@bridge, old @bridge) and @plan == old @plan
+    invariant every plan: Plan {
+      @found.has(plan)
+        == ((old @found).has(plan)
+          or (completes(@bridge, @plan, crossings_left, plan)
+            and is_within(plan[@plan.size], lane)))
+    }
+
     @try_joint(Crossing { upper: lane - 1, under: lane }, places, crossings_left - 1)
     @try_joint(Crossing { upper: lane, under: lane - 1 }, places, crossings_left - 1)
   }
 }
 
-fn Search.try_joint(edit self, joint: Crossing?, places: [Place], crossings_left: Int) {
+fn Search.try_joint(edit self, joint: Crossing?, places: [Place], crossings_left: Size) {
+  proved require has_reached(@bridge, @plan, places) and not is_weak(@bridge, @plan, @plan.size)
+  proved require @plan.size < @bridge.loads.size - 1 and fits(joint, @bridge)
+  claim identical(@bridge, old @bridge) and @plan == old @plan
+  spec left = crossings_left + Int(joint is not none)
+  claim every plan: Plan {
+    @found.has(plan)
+      == ((old @found).has(plan)
+        or (completes(@bridge, @plan, left, plan) and plan[@plan.size] == joint))
+  }
+
+  proof near_side_is_alike(@bridge, @plan, @plan + [joint])
   @plan.push(joint)
   @extend(places.map(place => place.after(joint)), crossings_left)
   _ = @plan.pop()
 }
 
-fn holds(bridge: Bridge, places: [Place], load: Int) -> Bool {
+// Whether the section that follows this start of a plan is strong enough.
+fn holds(bridge: Bridge, start: [Crossing?], places: [Place]) -> Bool {
+  proved require start.size < bridge.loads.size and are_places(bridge, start, places)
+  claim result == not is_weak(bridge, start, start.size)
+
   var strength = 0
   for number, cord in bridge.cords {
     if places[number].unit >= cord.size { return false }
     strength += bridge.support(cord, places[number])
   }
 
-  strength >= load
+  strength >= bridge.loads[start.size]
 }
 
 // A joint to change, and what it should have.
