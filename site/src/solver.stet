@@ -119,15 +119,58 @@ fn holds(bridge: Bridge, start: [Crossing?], places: [Place]) -> Bool {
 // A joint to change, and what it should have.
 pub data Hint { joint: Size, crossing: Crossing? }
 
+pub spec fn is_allowed_answer(bridge: Bridge, plan: [Crossing?]) -> Bool {
+  is_answer(bridge, plan) and crossings_in(plan) <= bridge.allowance
+}
+
+// At how many joints two plans differ.
+pub spec fn distance(one: [Crossing?], other: [Crossing?]) -> Int {
+  range_list(0, other.size).count(joint => one.get(joint) != other.get(joint))
+}
+
+pub spec fn is_nearest(cable: Cable, goal: [Crossing?]) -> Bool {
+  is_allowed_answer(cable.bridge, goal) and every plan: Plan {
+    if is_allowed_answer(cable.bridge, plan) {
+      distance(cable.plan, plan) >= distance(cable.plan, goal)
+    }
+  }
+}
+
 // One step toward the passing plan that's nearest to the player's. It's none if the cable passes
 // already, or if nothing does. Removals come first, so that there's room for each step.
 pub fn hint(cable: Cable) -> Hint? {
+  claim (result is none)
+    == (is_sound(cable.bridge, cable.plan)
+      or every plan: Plan { not is_allowed_answer(cable.bridge, plan) })
+  claim if result is some(step) {
+    step.joint < cable.plan.size and cable.plan[step.joint] != step.crossing and any goal: Plan {
+      is_nearest(cable, goal) and goal[step.joint] == step.crossing
+    }
+  }
+
+  // The player is never told to make a crossing that would be refused.
+  claim if result is some(step) {
+    fits(step.crossing, cable.bridge)
+      and crossings_in(cable.plan.with_item_at(step.joint, step.crossing)) <= cable.bridge.allowance
+  }
+
   plans = solutions(cable.bridge, cable.bridge.allowance)
   goal = try plans.min_by(plan => (steps_between(cable.plan, plan).size, count_crossings(plan)))
   steps_between(cable.plan, goal).min_by(step => (step.crossing is not none, step.joint))
 }
 
 fn steps_between(present: [Crossing?], goal: [Crossing?]) -> List<Hint> {
+  claim result.size == distance(present, goal)
+  claim every step in result {
+    step.joint < goal.size
+      and step.crossing == goal[step.joint]
+      and step.crossing != present[step.joint]
+  }
+
+  claim every joint, crossing in goal {
+    present[joint] == crossing or result.has(Hint { joint, crossing })
+  }
+
   var steps = List<Hint>()
   for joint, crossing in goal {
     if present[joint] != crossing { steps.push(Hint { joint, crossing }) }
