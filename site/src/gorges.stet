@@ -4,7 +4,7 @@ import math { pi }
 import random { Rng }
 import ./bridge { Bridge, Cord, Strength, share }
 import ./route { Crossing, Plan }
-import ./solver
+import ./solver { is_fewest }
 
 pub table Grade | title: Str | lanes: Size | sections: Size | crossings: Size {
   gentle        | "Gentle"   | 3           | 7              | 2
@@ -17,6 +17,8 @@ const strength_odds: List<Strength> = [1, 1, 1, 2, 2, 3, 3, 3, 4, 4, 4, 4, 5, 5]
 
 // The same number always gives the same gorge, so that it can be shared.
 pub fn gorge(grade: Grade, number: Int) -> Bridge {
+  claim is_fewest(result, grade.crossings) and result.allowance == grade.crossings + 1
+
   var rng = random.stream(number, Int(grade))
   invent(edit rng, grade.lanes, grade.sections, grade.crossings)
 }

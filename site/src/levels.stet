@@ -3,17 +3,28 @@ import ./bridge { Bridge, cords_from }
 import ./cable { Cable }
 import ./gorges { Grade }
 import ./route { Crossing, Plan }
-import ./solver
+import ./solver { is_fewest }
 
 pub type Sky = dawn | noon | dusk | night
 
 // The id is what the address and the saved progress know a level by: "3", or "steep-2041".
-// `fewest` is the least number of crossings that passes.
-pub data Level { id: Text, title: Text, story: Text, sky: Sky, start: Cable, fewest: Int }
+pub type Level {
+  pub readonly id: Text,
+  pub readonly title: Text,
+  pub readonly story: Text,
+  pub readonly sky: Sky,
+  pub readonly start: Cable,
+  pub readonly fewest: Int,
+}
+  // The gold medal can be won, and nobody could use fewer crossings than it asks for.
+  claim is_fewest(@start.bridge, @fewest) and @fewest <= @start.bridge.allowance
 
 pub const max_gorge_number = 99_999
 
 pub fn find(id: Str) -> Level? {
+  // Whatever the address, its bridge allows one crossing more than the fewest.
+  claim if result is some(level) { level.start.bridge.allowance == level.fewest + 1 }
+
   (grade_name, some(digits)) = id.cut('-') else return journey.first_where(level => level.id == id)
   number = try digits.parse_digits(10)
   if not (1 <= number <= max_gorge_number) { return none }

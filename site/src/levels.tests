@@ -1,4 +1,4 @@
-import ./model { model_first_weak }
+import ./model { model_first_weak, model_solutions }
 
 test "every bridge of the journey starts weak, and has an answer that the plain model passes" {
   level = each(journey)
@@ -7,6 +7,11 @@ test "every bridge of the journey starts weak, and has an answer that the plain 
 
   plan = solver.solutions(bridge, level.fewest).first() else panic("there's no answer")
   expect model_first_weak(bridge, plan) is none
+}
+
+test "no bridge of the journey passes the plain model with less than its fewest crossings" {
+  level = each(journey)
+  expect model_solutions(level.start.bridge, level.fewest - 1).is_empty()
 }
 
 test "the journey is numbered in order, and never gets shorter in crossings" {

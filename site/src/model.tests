@@ -57,6 +57,17 @@ pub fn choices(bridge: Bridge) -> List<Crossing?> {
   found
 }
 
+// Tries every plan that has no more than `limit` crossings.
+pub fn model_solutions(bridge: Bridge, limit: Int) -> List<Plan> {
+  var plans: List<Plan> = [[]]
+  for _ in 0..bridge.joint_count() {
+    plans = plans.flat_map(plan => choices(bridge).map(choice => plan + [choice]))
+    plans.retain(plan => plan.count(joint => joint is not none) <= limit)
+  }
+
+  plans.filter(plan => model_first_weak(bridge, plan) is none)
+}
+
 pub fn any_plan(bridge: Bridge, seed: u32) -> Plan {
   var rng = random.new(seed)
   all = choices(bridge)

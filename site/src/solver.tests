@@ -1,20 +1,9 @@
 import ./bridge { cords_from }
-import ./model { any_plan, choices, model_first_weak, over, small_bridge }
-
-// Tries every plan there is on the plain model.
-fn model_solutions(bridge: Bridge) -> List<Plan> {
-  var plans: List<Plan> = [[]]
-  for _ in 0..bridge.joint_count() {
-    plans = plans.flat_map(plan => choices(bridge).map(choice => plan + [choice]))
-    plans.retain(plan => count_crossings(plan) <= bridge.allowance)
-  }
-
-  plans.filter(plan => model_first_weak(bridge, plan) is none)
-}
+import ./model { any_plan, model_solutions, over, small_bridge }
 
 test "the search finds just the plans that pass the plain model" {
   bridge = small_bridge(u32(each(0..60)))
-  expected = model_solutions(bridge)
+  expected = model_solutions(bridge, bridge.allowance)
   expect solutions(bridge, bridge.allowance) == expected
   expect fewest(bridge) == expected.map(plan => count_crossings(plan)).min()
 }
