@@ -1,5 +1,6 @@
 import test_tabs { css, open_tab }
-import ./reading { follow_hints, message, open_bridge, send_and_skip, strengths }
+import ./reading { follow_hints, message, open_bridge, send_and_skip, strengths, units }
+import ./words { dye_of }
 
 with test_tabs
 
@@ -12,6 +13,29 @@ test "a wild gorge has the size that its menu item says, and its address gives a
   friend = open_tab(tab.address(), browser: "friend")
   expect strengths(friend) == strengths(tab)
   expect friend.texts(css(".unit text")) == tab.texts(css(".unit text"))
+}
+
+// gorges.tests pins these in native code. A friend's browser has to work out the same ones.
+test "a shared address shows the cords, the loads and the allowance that it always did" {
+  (id, cords, loads, allowance) = each(
+    ("gentle-12", "13443214 3322144341 54442341", "13 15 16 17 16 15 13", 3),
+    ("steep-2041", "525323211 1355235342 44113441433 141245344", "15 17 18 19 20 19 18 17 15", 4),
+    (
+      "fearsome-99999",
+      "3442321245324 215344442252 14351444531 334243433214 42143553313514",
+      "18 19 21 22 23 23 23 22 21 19 18",
+      5,
+    ),
+  )
+
+  tab = open_bridge(id)
+  for number, cord in cords.words().list() {
+    dye = dye_of(number).name
+    expect units(tab, dye, "bearing") + units(tab, dye, "spare") == cord
+  }
+
+  expect tab.texts(css(".load")).join(" ").replace("needs ", "") == loads
+  expect tab.is_visible("0 of {allowance} crossings")
 }
 
 test "a wild gorge can be built, and leads to another of its grade" {
