@@ -85,7 +85,7 @@ pub helper attempt(level: Level) {
   }
 
   fn after_change() {
-    saved.keep_draft(level.id, @cable)
+    saved.keep_draft(level, @cable)
     @notice = :quiet
     @trial = :waiting
     @walked = 0.0
@@ -95,7 +95,7 @@ pub helper attempt(level: Level) {
     if @trial == :walking { return }
 
     // A pass is saved as the walk begins, so that leaving early doesn't lose it.
-    saved.note_trial(level.id, @cable)
+    saved.note_trial(level, @cable)
     @notice = :quiet
     @walked = 0.0
     @trial = :walking

@@ -3,31 +3,77 @@ import json { Json }
 import ./cable { Cable }
 import ./levels { Level }
 import ./route { Plan }
+import ./solver { crossings_in, is_fewest }
+import ./survey { is_sound }
 
 // Both are by the level's id. A best is the fewest crossings that have carried the procession.
-pub data Record { drafts: Map<Text, Plan> = Map(), bests: Map<Text, Int> = Map() }
+pub type Record { drafts: Map<Text, Plan> = Map(), bests: Map<Text, Int> = Map() }
+  // No best is ever lost or made worse, and only a trial changes one.
+  claim every method {
+    every id, best in old @bests { @bests.get(id) is some(now) and now <= best }
+  }
+  claim every method except [note_trial] { identical(@bests, old @bests) }
+
 pub Record is Json
 
 pub type Medal = unbuilt | built | finest
 
+pub fn Record.new() -> Record {
+  claim result.drafts.is_empty() and result.bests.is_empty()
+
+  Record {}
+}
+
+pub fn Record.keep_draft(edit self, level: Level, cable: Cable) {
+  claim @drafts.get(level.id) == cable.plan
+  claim every id: Text { id == level.id or @drafts.get(id) == (old @drafts).get(id) }
+
+  @drafts[level.id] = copy cable.plan
+}
+
 // Notes a cable on which the procession has set out. Only one that passes counts.
-pub fn Record.note_trial(edit self, id: Str, cable: Cable) {
-  // No best is ever lost or made worse.
-  claim every other, best in old @bests { @bests.get(other) is some(now) and now <= best }
-  claim if cable.verdict() != :passes { @bests == old @bests }
+pub fn Record.note_trial(edit self, level: Level, cable: Cable) {
+  require cable.bridge == level.start.bridge
+  spec passes = is_sound(cable.bridge, cable.plan)
+  spec used = crossings_in(cable.plan)
+
+  // A pass leaves its bridge with the better of the old best and this cable's count.
+  claim if passes {
+    @bests.get(level.id) == min(used, (old @bests).get(level.id) else used)
+  }
+
+  claim if not passes { identical(self, old self) }
+  claim every id: Text { id == level.id or @bests.get(id) == (old @bests).get(id) }
+  claim identical(@drafts, old @drafts)
+
+  // Nobody is denied a medal that they've earned, or given one that they haven't.
+  claim (@medal(level) != :unbuilt) == ((old self).medal(level) != :unbuilt or passes)
+  claim (@medal(level) == :finest)
+    == ((old self).medal(level) == :finest or (passes and is_fewest(cable.bridge, used)))
 
   if cable.verdict() != :passes { return }
   count = cable.crossing_count()
-  @bests[id] = min(count, @bests.get(id) else count)
+  @bests[level.id] = min(count, @bests.get(level.id) else count)
 }
 
 pub fn Record.medal(self, level: Level) -> Medal {
+  claim (result != :unbuilt) == @bests.has(level.id)
+  claim (result == :finest) == (@bests.get(level.id) is some(best) and best <= level.fewest)
+
   best = @bests.get(level.id) else return :unbuilt
   if best <= level.fewest { :finest } else { :built }
 }
 
 // The cable as the player left it. A draft that doesn't fit the bridge is passed over.
 pub fn Record.cable_for(self, level: Level) -> Cable {
+  claim result.bridge == level.start.bridge
+  claim result == level.start or result.plan == @drafts.get(level.id)
+  claim every cable: Cable {
+    if cable.bridge == level.start.bridge and cable.plan == @drafts.get(level.id) {
+      result == cable
+    }
+  }
+
   draft = @drafts.get(level.id) else return level.start
   Cable.of(level.start.bridge, draft) else level.start
 }
