@@ -72,3 +72,33 @@ test "a saved draft that doesn't fit its bridge is passed over" {
   tab.reload()
   expect tags(tab).is_empty() and message(tab) == "1 section is too weak."
 }
+
+test "a saved draft that's damaged costs no medal and no other draft, now or at the next save" {
+  damaged = each(`[{"upper":0,"under":2}]`, `[{"upper":-1,"under":0}]`, `[{"upper":0}]`, `"torn"`)
+  sound = `[null,{"upper":0,"under":1},null,null,null]`
+  tab = open_bridge("2")
+  tab.store(
+    :local,
+    "grass-cable",
+    `{"bests":{"1":1,"2":2},"drafts":{"3":` + damaged + `,"2":` + sound + "}}",
+  )
+  tab.reload()
+  expect medals(tab) == (["2"], ["1"]) and tags(tab) == ["2–3"]
+
+  tab.click("3. Short Measure")
+  expect tags(tab).is_empty()
+  tab.click("Cross red and gold after section 1")
+  tab.visit("/?bridge=2")
+  expect medals(tab) == (["2"], ["1"]) and tags(tab) == ["2–3"]
+}
+
+test "a pass is added to what another tab has just saved, even before this one has heard of it" {
+  tab = open_bridge("1")
+  tab.click("Cross red and gold after section 1")
+  tab.click("Cross gold and red after section 4")
+  tab.store(:local, "grass-cable", `{"bests":{"1":1,"2":2}}`, is_heard: false)
+  send_and_skip(tab)
+  expect message(tab).starts_with("Everyone is across, on 2 crossings!")
+  tab.reload()
+  expect medals(tab) == (["2"], ["1"])
+}

@@ -1,5 +1,5 @@
 // What's remembered of each bridge that the player has worked on.
-import json { Json }
+import json { Json, RawJson }
 import ./cable { Cable }
 import ./levels { Level }
 import ./route { Plan }
@@ -23,6 +23,27 @@ pub fn Record.new() -> Record {
 
   Record {}
 }
+
+// Reads what the browser has kept. An entry that's damaged is left out, and doesn't take the rest
+// with it. The result is none if the text isn't a JSON object at all.
+pub fn Record.read(text: Str) -> Record? {
+  if json.try_decode<Record>(text) is some(whole) { return whole }
+  tables = try json.try_decode<Map<Text, RawJson>>(text)
+  Record { drafts: sound_entries(tables.get("drafts")), bests: sound_entries(tables.get("bests")) }
+}
+
+fn sound_entries<T: Json + Owned>(saved: RawJson?) -> Map<Text, T> {
+  var entries = Map<Text, T>()
+  table_text = saved?.text() else return entries
+  for id, entry in json.try_decode<Map<Text, RawJson>>(table_text) else Map() {
+    if json.try_decode<T>(entry.text()) is some(value) { entries[id] = value }
+  }
+
+  entries
+}
+
+// Whatever the page saves is read back whole.
+pub proof fn reads_back(record: Record) { claim Record.read(json.encode(record)) == record }
 
 pub fn Record.keep_draft(edit self, level: Level, cable: Cable) {
   claim @drafts.get(level.id) == cable.plan

@@ -4,7 +4,7 @@ import ./cable { Cable }
 import ./levels { Level }
 import ./record { Record }
 
-live slot = storage.slot("grass-cable", Record())
+live slot = storage.slot("grass-cable", Record(), from_text: Record.read)
 
 pub live record = @slot.value
 

@@ -1,0 +1,29 @@
+import ./model { over }
+
+const first_draft: Plan = [none, over(0, 1), none, none]
+
+test "a damaged draft or best is left out, and the entries around it are kept" {
+  damage = each(`[{"upper":0,"under":2}]`, `[{"upper":1}]`, "[7]", `"1"`, "1.5", `{}`)
+  drafts = `{"9":[],"3":?,"1":[null,{"upper":0,"under":1},null,null]}`.replace("?", damage)
+  bests = `{"1":1,"3":?,"2":2}`.replace("?", damage)
+  record = Record.read("\{\"drafts\":{drafts},\"bests\":{bests}}") else panic("nothing was read")
+  expect record.drafts.keys() == ["9", "1"] and record.drafts["1"] == first_draft
+  expect record.bests.keys() == ["1", "2"] and record.bests.values() == [1, 2]
+}
+
+test "the bests are kept if the drafts aren't even a table" {
+  record = Record.read(`{"drafts":7,"bests":{"1":1}}`) else panic("nothing was read")
+  expect record.drafts.is_empty() and record.medal(levels.journey[0]) == :finest
+}
+
+test "text that isn't a JSON object is no record" {
+  expect Record.read(each("", "nonsense", "[1]", `{"bests":{"1":1}`)) is none
+}
+
+fn with_built(ids: [Str]) -> Record { Record { bests: Map.of(ids, id => (Text(id), 9)) } }
+
+test "the page resumes at the first unbuilt bridge, or at the last once all are built" {
+  expect with_built([]).resume_id() == "1"
+  expect with_built(["1", "2", "4", "steep-3"]).resume_id() == "3"
+  expect with_built(levels.journey.map(level => level.id[..])).resume_id() == "12"
+}
