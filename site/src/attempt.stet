@@ -7,18 +7,15 @@ import ./route { Crossing }
 import ./saved
 import ./solver { Hint }
 import ./terrain
+import ./trial { Trial }
 
 // What the page has to say about the player's last action, apart from the cable's own state.
 pub type Notice = quiet | out_of_crossings | hint(Hint)
 
-// Where the procession has got to. Any change to the cable calls it back to wait.
-pub type Trial = waiting | walking | finished
-
 pub helper attempt(level: Level) {
-  pub var cable: Cable = saved.record.cable_for(level)
+  var trial = Trial(saved.record.cable_for(level))
   var history = undo.History<Cable>.new()
   pub var notice = Notice.quiet
-  pub var trial = Trial.waiting
 
   // The part of its walk that the procession has done, from 0 to 1.
   pub var walked = 0.0
@@ -27,18 +24,14 @@ pub helper attempt(level: Level) {
   var pointed_at: Size? = none
 
   pub live fewest = level.fewest
-  pub live verdict = @cable.verdict()
+  pub live cable = @trial.cable
+  pub live verdict = @trial.verdict
+  pub live stage = @trial.stage
+  pub live has_crossed = @trial.has_crossed()
+  pub live marked = @trial.marked()
   pub live can_undo = @history.can_undo()
   pub live can_redo = @history.can_redo()
   pub live is_untouched = @cable == level.start
-  pub live has_crossed = @trial == :finished and @verdict == :passes
-
-  // The section at which the procession has stopped.
-  pub live marked: Size? = if @trial == :finished and @verdict is :fails_at(section) {
-    section
-  } else {
-    none
-  }
 
   // The section whose sum is written out, which is the first weak one unless another is chosen.
   pub live inspected: Size =
@@ -66,11 +59,13 @@ pub helper attempt(level: Level) {
   pub fn start_over() { change_to(level.start) }
 
   pub fn take_back() {
-    if @history.undo(edit @cable) { after_change() }
+    var earlier = copy @cable
+    if @history.undo(edit earlier) { put_up(earlier) }
   }
 
   pub fn redo() {
-    if @history.redo(edit @cable) { after_change() }
+    var later = copy @cable
+    if @history.redo(edit later) { put_up(later) }
   }
 
   pub fn give_hint() {
@@ -80,35 +75,34 @@ pub helper attempt(level: Level) {
   fn change_to(changed: Cable) {
     if changed == @cable { return }
     @history.record(@cable)
-    @cable = changed
-    after_change()
+    put_up(changed)
   }
 
-  fn after_change() {
-    saved.keep_draft(level, @cable)
+  fn put_up(changed: Cable) {
+    @trial = Trial(changed)
+    saved.keep_draft(level, changed)
     @notice = :quiet
-    @trial = :waiting
     @walked = 0.0
   }
 
   pub fn send() {
-    if @trial == :walking { return }
+    if @stage == :walking { return }
 
     // A pass is saved as the walk begins, so that leaving early doesn't lose it.
     saved.note_trial(level, @cable)
     @notice = :quiet
     @walked = 0.0
-    @trial = :walking
+    @trial.set_out()
   }
 
   pub fn skip() {
     if @notice == :out_of_crossings { @notice = :quiet }
     @walked = 1.0
-    @trial = :finished
+    @trial.finish()
   }
 
   task walk {
-    run while @trial == :walking
+    run while @stage == :walking
 
     if not motion.is_reduced() {
       time = terrain.walk_time(@verdict, @cable.bridge.section_count())

@@ -20,7 +20,7 @@ pub view Status(game: attempt) {
       <span class="alarm">"{words.refusal(game.cable, section)}"</span>
     } else if game.has_crossed {
       <span class="glad">"{words.praise(game.cable.crossing_count(), game.fewest)}"</span>
-    } else if game.trial == :walking {
+    } else if game.stage == :walking {
       "The procession sets out…"
     } else {
       "{words.condition(game.cable)}"
@@ -58,7 +58,7 @@ pub view Tool(label: Str, icon: icons.Drawing, ...button) {
 
 // One button both starts and skips the walk, so that it keeps the focus.
 pub view Send(game: attempt) {
-  live is_walking = game.trial == :walking
+  live is_walking = game.stage == :walking
 
   // The second half of a double click would skip the walk that the first half began.
   fn press(click: PointerEvent) {
@@ -68,7 +68,7 @@ pub view Send(game: attempt) {
 
   <button
     class="send"
-    class.primary={game.verdict == :passes and game.trial == :waiting}
+    class.primary={game.verdict == :passes and game.stage == :waiting}
     on.click={press(event)}
   >
     <Icon name={if @is_walking { icons.fast_forward } else { icons.footprints }}/>

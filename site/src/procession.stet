@@ -13,7 +13,7 @@ pub view Procession(game: attempt) {
 
   if game.has_crossed { <Bunting/> }
   if game.marked is some(section) { <Flag section={section} section_count={@sections}/> }
-  <g class="procession" class.walking={game.trial == :walking} class.cheering={game.has_crossed}>
+  <g class="procession" class.walking={game.stage == :walking} class.cheering={game.has_crossed}>
     for place, figure in Figure.all key place {
       <g class="member" transform="translate({footing(@leader - spacing * F64(place)).written()})">
         <g class="body" style.animation-delay="{place * 90}ms"><Member figure={figure}/></g>

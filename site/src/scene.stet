@@ -8,7 +8,7 @@ import ./span
 pub view Scene(level: Level, game: attempt) {
   // On a phone, the player may have scrolled far down the cable.
   task show_walk {
-    run while game.trial == :walking
+    run while game.stage == :walking
 
     Window.scroll_into_view("scene")
   }

@@ -37,6 +37,13 @@ fn stop_x(verdict: Verdict, section_count: Int) -> F64 {
 
 // `walked` is the part of the walk that's done, from 0 to 1.
 pub fn leader_x(verdict: Verdict, section_count: Int, walked: F64) -> F64 {
+  // After a failure, the leader never comes to the section that's named, or to the far bank.
+  claim if verdict is :fails_at(section) and section < section_count and 0.0 <= walked <= 1.0 {
+    result < x_of(F64(section), section_count) and result < far_edge
+  }
+
+  claim if verdict == :passes and walked == 1.0 { result > far_edge }
+
   start_x + (stop_x(verdict, section_count) - start_x) * walked
 }
 
