@@ -1,11 +1,7 @@
-import test_tabs { BrowserTab, css, open_tab }
-import ./reading { message, open_bridge, send_and_skip, tags }
+import test_tabs { css, open_tab }
+import ./reading { medals, message, open_bridge, send_and_skip, tags }
 
 with test_tabs
-
-fn medals(tab: BrowserTab) -> (List<Text>, List<Text>) {
-  (tab.texts(css(".stop.built")), tab.texts(css(".stop.finest")))
-}
 
 test "a pass earns a ring, the fewest crossings fill it, and a worse pass takes nothing away" {
   tab = open_tab("/")

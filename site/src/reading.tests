@@ -15,6 +15,11 @@ pub fn units(tab: BrowserTab, dye: Str, role: Str) -> Text {
   tab.texts(css(".cord.dye-{dye}.{role} text")).join("")
 }
 
+// The bridges that are built, and apart from those, the ones built with the fewest crossings.
+pub fn medals(tab: BrowserTab) -> (List<Text>, List<Text>) {
+  (tab.texts(css(".stop.built")), tab.texts(css(".stop.finest")))
+}
+
 pub fn send_and_skip(tab: BrowserTab) {
   tab.click("Send the procession")
   tab.click("Skip the walk")
