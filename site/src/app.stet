@@ -22,7 +22,7 @@ view Page() {
 }
 
 view Game(level: Level) {
-  live game = attempt(level)
+  live game = attempt(level, on.set_out: scene.show())
   var listener = shortcuts.Listener()
 
   fn obey(order: Order) {

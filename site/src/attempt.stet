@@ -12,7 +12,7 @@ import ./trial { Trial }
 // What the page has to say about the player's last action, apart from the cable's own state.
 pub type Notice = quiet | out_of_crossings | hint(Hint)
 
-pub helper attempt(level: Level) {
+pub helper attempt(level: Level, on.set_out) {
   var trial = Trial(saved.record.cable_for(level))
   var history = undo.History<Cable>.new()
   pub var notice = Notice.quiet
@@ -93,6 +93,7 @@ pub helper attempt(level: Level) {
     @notice = :quiet
     @walked = 0.0
     @trial.set_out()
+    on.set_out()
   }
 
   pub fn skip() {

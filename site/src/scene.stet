@@ -5,14 +5,10 @@ import ./procession { Procession }
 import ./scenery
 import ./span
 
+// On a phone, the player may have scrolled far down the cable.
+pub fn show() { Window.scroll_into_view("scene") }
+
 pub view Scene(level: Level, game: attempt) {
-  // On a phone, the player may have scrolled far down the cable.
-  task show_walk {
-    run while game.stage == :walking
-
-    Window.scroll_into_view("scene")
-  }
-
   <section id="scene" class="scene {level.sky.name}">
     <svg
       viewBox="0 0 1600 320"
