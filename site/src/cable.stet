@@ -44,9 +44,7 @@ pub proof fn lanes_stay_full(cable: Cable, lane: Int, section: Int) {
   require 0 <= lane < cable.bridge.cords.size and 0 <= section <= cable.plan.size
   claim any cord in 0..cable.bridge.cords.size { lane_at(cord, cable.plan, section) == lane }
 
-  if section == 0 {
-    prove lane_at(lane, cable.plan, section) == lane
-  } else {
+  if section > 0 {
     lanes_stay_full(cable, lane, section - 1)
     if cable.plan[section - 1] is some(crossing) {
       lanes_stay_full(cable, crossing.upper, section - 1)

@@ -2,7 +2,7 @@
 import ./bridge { Bridge }
 import ./cable { Cable, fits }
 import ./route { Crossing, Place, Plan, count_crossings, lane_at, leaves_near_side }
-import ./survey { carried_by, is_sound, is_weak, strength_at, unit_at }
+import ./survey { carried_by, is_sound, is_weak, unit_at }
 
 part proofs/solver
 

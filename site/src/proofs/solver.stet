@@ -37,14 +37,13 @@ proof fn section_is_alike(bridge: Bridge, one: [Crossing?], other: [Crossing?], 
   require every joint in 0..section { one[joint] == other[joint] }
   claim is_weak(bridge, one, section) == is_weak(bridge, other, section)
 
+  // Each cord has come there by the same route.
   prove every cord in 0..bridge.cords.size {
     unit_at(cord, one, section) == unit_at(cord, other, section)
       and carried_by(bridge, one, cord, section) == carried_by(bridge, other, cord, section)
   } by {
     leaves_near_side(cord, one, other, section)
   }
-
-  prove strength_at(bridge, one, section) == strength_at(bridge, other, section)
 }
 
 proof fn near_side_is_alike(bridge: Bridge, start: [Crossing?], plan: [Crossing?]) {
