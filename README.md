@@ -37,7 +37,8 @@ Where the brief was silent, these were chosen:
 - A pass counts once the procession sets out. Any change to the cable calls the procession back.
 - A hint leads toward the nearest cable that passes, which is the one that differs at the fewest
   joints. It may not have the fewest crossings.
-- A bridge's gold medal is for a pass with the fewest crossings, and a worse pass takes nothing away.
+- A bridge's gold medal is for a pass with the fewest crossings, and a worse pass takes nothing
+  away.
 - A wild gorge's address always gives the same cords, loads and allowance.
 - A saved draft or best that's damaged is dropped by itself, and the others are kept. If the saved
   text isn't a JSON object at all, the journey starts afresh.
@@ -49,33 +50,34 @@ These hold for every bridge and every set of crossings, in any call that returns
 the page draws, or which values it passes to these functions, so those are only tested.
 
 - A cord's lane in each section is the one that its crossings lead to. Its units come in order, one
-  to a section, with one more used each time that it goes over. No two cords share a lane, no lane is
-  empty, no cord leaves the bridge, and a crossing changes nothing on its near side (route.stet,
+  to a section, with one more used each time that it goes over. No two cords share a lane, no lane
+  is empty, no cord leaves the bridge, and a crossing changes nothing on its near side (route.stet,
   cable.stet).
 - A section's strength is the sum above. A cable passes exactly when every cord reaches and every
   section meets its load, and otherwise the verdict names the first weak section (survey.stet).
 - The figures that the page asks a cable for follow the same rules: its verdict, its sections, the
   cord in each lane, and each cord's strength and spare length (cable.stet).
-- A cable never has more crossings than its bridge allows, even one that's read from storage. Setting
-  a crossing changes only that place, never alters the cords, and is refused only if it would go
-  over the allowance (cable.stet).
-- Whatever a handler does, a finished walk counts as across just when its cable passes, and otherwise
-  marks the first weak section. A new cable starts with the procession waiting (trial.stet).
+- A cable never has more crossings than its bridge allows, even one that's read from storage.
+  Setting a crossing changes only that place, never alters the cords, and is refused only if it
+  would go over the allowance (cable.stet).
+- Whatever a handler does, a finished walk counts as across just when its cable passes, and
+  otherwise marks the first weak section. A new cable starts with the procession waiting
+  (trial.stet).
 - On a cable that fails, the leader's position stays short of that section and of the far bank
   (terrain.stet). That the walk's progress stays between 0 and 1, and that the sections are drawn
   where this takes them to be, are only tested.
-- The solver finds every plan that passes within its limit, and no other. So each bridge can be built
-  with the number of crossings that it calls the fewest, and nobody could use fewer (solver.stet,
-  levels.stet).
+- The solver finds every plan that passes within its limit, and no other. So each bridge can be
+  built with the number of crossings that it calls the fewest, and nobody could use fewer
+  (solver.stet, levels.stet).
 - Each of the twelve bridges, and each wild gorge, allows just one crossing more than its fewest
   (levels.stet). For a gorge that's checked each time that one is made: the generator draws again
   until the solver agrees.
 - There's a hint just when the cable fails and some allowed cable passes. It's a step toward a
   nearest one, and the allowance has room for it (solver.stet).
-- Noting a pass leaves that bridge with the better of its old best and the cable's count, and changes
-  nothing else. A failure changes nothing, and saving a draft changes no best. A trial earns a medal
-  just when it passes, and gold just when it also has the fewest crossings (record.stet). A best
-  that's already in storage is believed, even if someone wrote it by hand.
+- Noting a pass leaves that bridge with the better of its old best and the cable's count, and
+  changes nothing else. A failure changes nothing, and saving a draft changes no best. A trial earns
+  a medal just when it passes, and gold just when it also has the fewest crossings (record.stet). A
+  best that's already in storage is believed, even if someone wrote it by hand.
 - A record reads back from its JSON as it was, and a saved draft that fits its bridge is the cable
   that's restored (record.stet).
 
@@ -92,9 +94,9 @@ the page draws, or which values it passes to these functions, so those are only 
 - That the claims describe the intended game. The survey and the solver are compared with the model
   on small bridges. On each of the twelve it passes an answer and fails every shorter plan, and it
   passes an answer to each of 36 wild gorges.
-- That a gorge's address keeps its meaning. One of each grade is pinned in full, in the page too, and
-  fifty more of each by a fingerprint. Nothing proves that the generator ends, but it did for all
-  299,997 addresses when they were run once by hand.
+- That a gorge's address keeps its meaning. One of each grade is pinned in full, in the page too,
+  and fifty more of each by a fingerprint. Nothing proves that the generator ends, but it did for
+  all 299,997 addresses when they were run once by hand.
 - Reading a record that's partly damaged, saving from two tabs, and which bridge the page opens at.
 - All that the page draws and says, such as the cords, the gauges, the written sum and the praise,
   and its buttons and keys. The glide and the walk are tested with reduced motion too.
