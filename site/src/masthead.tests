@@ -50,6 +50,27 @@ test "each bridge keeps its own crossings, through a reload and in another tab" 
   expect tags(tab) == ["3–4", "5–6"]
 }
 
+test "a press in a second tab on the same bridge keeps the crossings that were made in the first" {
+  tab = open_bridge("7")
+  other = open_bridge("7")
+  tab.click(css("#knot-0-0"))
+  tab.click(css("#knot-2-0"))
+  other.click(css("#knot-7-0"))
+  tab.reload()
+  expect tags(tab) == ["1–2", "3–4", "8–9"]
+}
+
+test "a tab that missed a save shows those crossings at its next change, and doesn't replace them" {
+  tab = open_bridge("1")
+  tab.click(css("#knot-0-0"))
+  elsewhere = `{"drafts":{"1":[null,{"upper":0,"under":1},{"upper":0,"under":1},null]}}`
+  tab.store(:local, "grass-cable", elsewhere, is_heard: false)
+  tab.click(each(css("#knot-0-0"), "Undo", "Start over"))
+  expect tags(tab) == ["2–3", "3–4"] and tab.is_disabled("Undo") and tab.is_disabled("Redo")
+  tab.reload()
+  expect tags(tab) == ["2–3", "3–4"]
+}
+
 test "a saved draft that doesn't fit its bridge is passed over" {
   crossing = `{"upper":0,"under":1}`
   draft = each(
