@@ -13,7 +13,7 @@ import ./trial { Trial }
 pub type Notice = quiet | out_of_crossings | hint(Hint)
 
 pub helper attempt(level: Level, on.set_out) {
-  var trial = Trial(saved.record.cable_for(level))
+  var trial = Trial(saved.record.draft_for(level) else level.start)
   var history = undo.History<Cable>.new()
   pub var notice = Notice.quiet
 
@@ -79,8 +79,8 @@ pub helper attempt(level: Level, on.set_out) {
   }
 
   fn put_up(changed: Cable) {
+    _ = saved.keep_draft(level, @cable, changed)
     @trial = Trial(changed)
-    saved.keep_draft(level, changed)
     @notice = :quiet
     @walked = 0.0
   }

@@ -68,9 +68,11 @@ fn press_until(tab: BrowserTab, edit model: Model, joint: Size, wanted: Crossing
   while model.plan[joint] != wanted { press(tab, edit model, joint, crossing.gap()) }
 }
 
-fn take_step(tab: BrowserTab, edit model: Model, edit rng: random.Rng) {
+fn any_step(edit rng: random.Rng) -> Step { step_odds[rng.below(step_odds.size)] }
+
+fn take_step(tab: BrowserTab, edit model: Model, step: Step, edit rng: random.Rng) {
   bridge = copy model.level.start.bridge
-  match step_odds[rng.below(step_odds.size)] {
+  match step {
     :press => press(tab, edit model, rng.below(model.plan.size), rng.below(bridge.cords.size - 1))
     // Presses at random would hardly ever make a cable that passes.
     :mend => {
@@ -157,8 +159,36 @@ test "at each step, the gauges, the flag, the bunting and the medal match the mo
   tab.set_frame_rate(2)
   var model = Model { level, plan: level.start.plan }
   for _ in 0..40 {
-    take_step(tab, edit model, edit rng)
+    step = any_step(edit rng)
+    take_step(tab, edit model, step, edit rng)
     expect_cable(tab, model)
     expect_outcome(tab, model)
+  }
+}
+
+// A tab takes up a cable that another has changed, and has no steps of its own left to undo.
+fn Model.hear(edit self, other: Model) {
+  if @plan != other.plan { self = Model { level: @level, plan: other.plan } }
+  @best = other.best
+}
+
+test "two tabs that take turns on one bridge always show the same cable, and lose no change" {
+  set_time_limit(120s)
+  seed = each(0..4)
+  var rng = random.new(seed)
+  level = levels.journey[seed]
+  tabs = [open_bridge(level.id), open_bridge(level.id)]
+  for tab in tabs { tab.set_frame_rate(2) }
+  var models = List.filled(2, Model { level, plan: level.start.plan })
+  for _ in 0..30 {
+    turn = rng.below(2)
+    step = any_step(edit rng)
+    take_step(tabs[turn], edit models[turn], step, edit rng)
+    models[1 - turn].hear(copy models[turn])
+    if step == :wait_out { models[1 - turn].end_walk() }
+    for at, tab in tabs {
+      expect_cable(tab, models[at])
+      expect_outcome(tab, models[at])
+    }
   }
 }

@@ -45,11 +45,20 @@ fn sound_entries<T: Json + Owned>(saved: RawJson?) -> Map<Text, T> {
 // Whatever the page saves is read back whole.
 pub proof fn reads_back(record: Record) { claim Record.read(json.encode(record)) == record }
 
-pub fn Record.keep_draft(edit self, level: Level, cable: Cable) {
-  claim @drafts.get(level.id) == cable.plan
+// Saves a change from the cable that the player saw. Returns false if the bridge has another draft
+// by now, as it may if it's open in a second tab.
+pub fn Record.keep_draft(edit self, level: Level, seen: Cable, changed: Cable) -> Bool {
+  require changed.bridge == level.start.bridge
+  spec earlier = (old self).draft_for(level)
+  claim result == (earlier is none or earlier == seen)
+  claim if result { @draft_for(level) == changed } else { identical(self, old self) }
   claim every id: Text { id == level.id or @drafts.get(id) == (old @drafts).get(id) }
 
-  @drafts[level.id] = copy cable.plan
+  // Nobody's crossings are replaced by someone who hasn't seen them.
+  claim if earlier is some(draft) and draft != seen { @draft_for(level) == draft }
+
+  @drafts[level.id] = copy changed.plan
+  true
 }
 
 // Notes a cable on which the procession has set out. Only one that passes counts.
@@ -85,18 +94,20 @@ pub fn Record.medal(self, level: Level) -> Medal {
   if best <= level.fewest { :finest } else { :built }
 }
 
-// The cable as the player left it. A draft that doesn't fit the bridge is passed over.
-pub fn Record.cable_for(self, level: Level) -> Cable {
-  claim result.bridge == level.start.bridge
-  claim result == level.start or result.plan == @drafts.get(level.id)
+// The cable as the player left it, if they've changed it. A draft that doesn't fit the bridge is
+// passed over.
+pub fn Record.draft_for(self, level: Level) -> Cable? {
+  claim if result is some(draft) {
+    draft.bridge == level.start.bridge and draft.plan == @drafts.get(level.id)
+  }
+
   claim every cable: Cable {
     if cable.bridge == level.start.bridge and cable.plan == @drafts.get(level.id) {
       result == cable
     }
   }
 
-  draft = @drafts.get(level.id) else return level.start
-  Cable.of(level.start.bridge, draft) else level.start
+  Cable.of(level.start.bridge, try @drafts.get(level.id))
 }
 
 // The first bridge of the journey that's still to be built, or else the last one.

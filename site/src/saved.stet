@@ -8,5 +8,8 @@ live slot = storage.slot("grass-cable", Record(), from_text: Record.read)
 
 pub live record = @slot.value
 
-pub fn keep_draft(level: Level, cable: Cable) { @slot.change(it => it.keep_draft(level, cable)) }
+pub fn keep_draft(level: Level, seen: Cable, changed: Cable) -> Bool {
+  @slot.change(it => it.keep_draft(level, seen, changed))
+}
+
 pub fn note_trial(level: Level, cable: Cable) { @slot.change(it => it.note_trial(level, cable)) }
