@@ -40,6 +40,8 @@ Where the brief was silent, these were chosen:
 - A bridge's gold medal is for a pass with the fewest crossings, and a worse pass takes nothing
   away.
 - A wild gorge's address always gives the same cords, loads and allowance.
+- Tabs that have the same bridge open show the same cable. A change from another tab clears this
+  one's undo. If this one missed that change, its next is dropped, and it shows the other's cable.
 - A saved draft or best that's damaged is dropped by itself, and the others are kept. If the saved
   text isn't a JSON object at all, the journey starts afresh.
 - With reduced motion, the cords jump into place, and the walk is over as soon as it begins.
@@ -79,7 +81,8 @@ the page draws, or which values it passes to these functions, so those are only 
   a medal just when it passes, and gold just when it also has the fewest crossings (record.stet). A
   best that's already in storage is believed, even if someone wrote it by hand.
 - A record reads back from its JSON as it was, and a saved draft that fits its bridge is the cable
-  that's restored (record.stet).
+  that's restored. A change to the cable is saved unless the bridge has some other draft than the
+  one that the player saw, and then that draft is kept (record.stet).
 
 ## What's checked as it runs
 
@@ -97,7 +100,8 @@ the page draws, or which values it passes to these functions, so those are only 
 - That a gorge's address keeps its meaning. One of each grade is pinned in full, in the page too,
   and fifty more of each by a fingerprint. Nothing proves that the generator ends, but it did for
   all 299,997 addresses when they were run once by hand.
-- Reading a record that's partly damaged, saving from two tabs, and which bridge the page opens at.
+- Reading a record that's partly damaged, playing with the storage full, and which bridge the page
+  opens at. Two tabs are played in turn on one bridge, beside the model.
 - All that the page draws and says, such as the cords, the gauges, the written sum and the praise,
   and its buttons and keys. The glide and the walk are tested with reduced motion too.
 

@@ -13,7 +13,8 @@ import ./trial { Trial }
 pub type Notice = quiet | out_of_crossings | hint(Hint)
 
 pub helper attempt(level: Level, on.set_out) {
-  var trial = Trial(saved.record.draft_for(level) else level.start)
+  live draft = saved.record.draft_for(level)
+  var trial = Trial(@draft else level.start)
   var history = undo.History<Cable>.new()
   pub var notice = Notice.quiet
 
@@ -78,11 +79,25 @@ pub helper attempt(level: Level, on.set_out) {
     put_up(changed)
   }
 
+  // If another tab has got there first, follow_other_tabs shows its cable instead.
   fn put_up(changed: Cable) {
-    _ = saved.keep_draft(level, @cable, changed)
+    if saved.keep_draft(level, @cable, changed) { show(changed) }
+  }
+
+  fn show(changed: Cable) {
     @trial = Trial(changed)
     @notice = :quiet
     @walked = 0.0
+  }
+
+  task follow_other_tabs {
+    restart on @draft
+
+    if @draft is some(draft) and draft != @cable {
+      // This tab's earlier steps would undo the other's work.
+      @history.clear()
+      show(draft)
+    }
   }
 
   pub fn send() {

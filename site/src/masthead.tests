@@ -71,6 +71,32 @@ test "a tab that missed a save shows those crossings at its next change, and doe
   expect tags(tab) == ["2–3", "3–4"]
 }
 
+test "undo outlasts a change to another bridge, and the cable outlasts a cleared storage" {
+  tab = open_bridge("1")
+  tab.click(css("#knot-0-0"))
+  tab.click(css("#knot-2-0"))
+  open_bridge("2").click(css("#knot-1-0"))
+  tab.store(:local, "grass-cable", none)
+  expect tags(tab) == ["1–2", "3–4"]
+  tab.click("Undo")
+  tab.reload()
+  expect tags(tab) == ["1–2"]
+}
+
+test "play goes on while the storage is full, and is saved once there's room" {
+  tab = open_bridge("7")
+  tab.click(css("#knot-0-0"))
+  tab.set_storage_full(true)
+  tab.click(css("#knot-1-0"))
+  tab.click(css("#knot-2-0"))
+  tab.click("Undo")
+  expect tags(tab) == ["1–2", "2–3"]
+  tab.set_storage_full(false)
+  tab.click(css("#knot-4-0"))
+  tab.reload()
+  expect tags(tab) == ["1–2", "2–3", "5–6"]
+}
+
 test "a saved draft that doesn't fit its bridge is passed over" {
   crossing = `{"upper":0,"under":1}`
   draft = each(

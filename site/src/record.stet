@@ -57,6 +57,7 @@ pub fn Record.keep_draft(edit self, level: Level, seen: Cable, changed: Cable) -
   // Nobody's crossings are replaced by someone who hasn't seen them.
   claim if earlier is some(draft) and draft != seen { @draft_for(level) == draft }
 
+  if @draft_for(level) is some(draft) and draft != seen { return false }
   @drafts[level.id] = copy changed.plan
   true
 }
