@@ -54,6 +54,16 @@ test "a hint lights its knot, and stays up until it has been followed" {
   expect tab.count(css(".beacon")) == 0 and tab.is_disabled("Hint")
 }
 
+test "a hint goes if the first of its two presses already makes the cable pass" {
+  tab = open_bridge("1")
+  for joint in [0, 1, 1] { tab.click(css("#knot-{joint}-0")) }
+  tab.click("Hint")
+  expect message(tab) == "Hint: remove the crossing after section 1."
+  tab.click(css(".beacon"))
+  expect message(tab) == "Every section holds, and every cord reaches."
+  expect tab.count(css(".beacon")) == 0
+}
+
 test "a hint goes when the cable is changed elsewhere" {
   tab = open_bridge("3")
   tab.click("Hint")
