@@ -5,18 +5,16 @@ import ./levels { Level }
 import ./motion
 import ./route { Crossing }
 import ./saved
-import ./solver { Hint }
 import ./terrain
 import ./trial { Trial }
-
-// What the page has to say about the player's last action, apart from the cable's own state.
-pub type Notice = quiet | out_of_crossings | hint(Hint)
 
 pub helper attempt(level: Level, on.set_out) {
   live draft = saved.record.draft_for(level)
   var trial = Trial(@draft else level.start)
   var history = undo.History<Cable>.new()
-  pub var notice = Notice.quiet
+
+  // Whether the player has just tried to make a crossing beyond the allowance.
+  pub var was_refused = false
 
   // The part of its walk that the procession has done, from 0 to 1.
   pub var walked = 0.0
@@ -28,6 +26,7 @@ pub helper attempt(level: Level, on.set_out) {
   pub live cable = @trial.cable
   pub live verdict = @trial.verdict
   pub live stage = @trial.stage
+  pub live hint = @trial.hint
   pub live has_crossed = @trial.has_crossed()
   pub live marked = @trial.marked()
   pub live can_undo = @history.can_undo()
@@ -45,15 +44,16 @@ pub helper attempt(level: Level, on.set_out) {
   pub fn set(joint: Size, crossing: Crossing?) {
     var changed = copy @cable
     if not changed.set(joint, crossing) {
-      @notice = :out_of_crossings
+      @was_refused = true
+      @trial.drop_hint()
       return
     }
 
     // A hint can take two presses to follow, so it stays up between them.
-    earlier = @notice
+    earlier = @hint
     change_to(changed)
-    if earlier is :hint(step) and step.joint == joint and step.crossing != crossing {
-      @notice = earlier
+    if earlier is some(step) and step.joint == joint and step.crossing != crossing {
+      @trial.keep_hint(step)
     }
   }
 
@@ -70,7 +70,8 @@ pub helper attempt(level: Level, on.set_out) {
   }
 
   pub fn give_hint() {
-    if solver.hint(@cable) is some(step) { @notice = :hint(step) }
+    @trial.give_hint()
+    if @hint is not none { @was_refused = false }
   }
 
   fn change_to(changed: Cable) {
@@ -86,7 +87,7 @@ pub helper attempt(level: Level, on.set_out) {
 
   fn show(changed: Cable) {
     @trial = Trial(changed)
-    @notice = :quiet
+    @was_refused = false
     @walked = 0.0
   }
 
@@ -105,14 +106,15 @@ pub helper attempt(level: Level, on.set_out) {
 
     // A pass is saved as the walk begins, so that leaving early doesn't lose it.
     saved.note_trial(level, @cable)
-    @notice = :quiet
+    @was_refused = false
     @walked = 0.0
+    @trial.drop_hint()
     @trial.set_out()
     on.set_out()
   }
 
   pub fn skip() {
-    if @notice == :out_of_crossings { @notice = :quiet }
+    @was_refused = false
     @walked = 1.0
     @trial.finish()
   }

@@ -50,7 +50,7 @@ fn step(move: list_keys.Move, from: Size, count: Size) -> Size {
 view Knot(game: attempt, layout: Layout, joint: Size, gap: Size, is_current: Bool, on.arrive) {
   live at = layout.point(layout.joint(joint), layout.gap(gap))
   live is_crossed = game.cable.plan[joint]?.gap() == gap
-  live is_hinted = game.notice is :hint(hint)
+  live is_hinted = game.hint is some(hint)
     and hint.joint == joint
     and (if hint.crossing is some(wanted) { wanted.gap() == gap } else { @is_crossed })
 

@@ -10,11 +10,11 @@ import ./words
 
 pub view Status(game: attempt) {
   <p class="message" role="status">
-    if game.notice == :out_of_crossings {
+    if game.was_refused {
       <span class="alarm">
         "This bridge allows {game.cable.bridge.allowance} crossings. Remove one first."
       </span>
-    } else if game.notice is :hint(step) {
+    } else if game.hint is some(step) {
       <span class="advice">"{words.advice(game.cable, step)}"</span>
     } else if game.marked is some(section) {
       <span class="alarm">"{words.refusal(game.cable, section)}"</span>

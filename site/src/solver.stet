@@ -136,17 +136,20 @@ pub spec fn is_nearest(cable: Cable, goal: [Crossing?]) -> Bool {
   }
 }
 
+// Whether a step changes the cable, and makes one joint as it is in a nearest answer.
+pub spec fn leads_nearer(cable: Cable, step: Hint) -> Bool {
+  step.joint < cable.plan.size and cable.plan[step.joint] != step.crossing and any goal: Plan {
+    is_nearest(cable, goal) and goal[step.joint] == step.crossing
+  }
+}
+
 // One step toward the passing plan that's nearest to the player's. It's none if the cable passes
 // already, or if nothing does. Removals come first, so that there's room for each step.
 pub fn hint(cable: Cable) -> Hint? {
   claim (result is none)
     == (is_sound(cable.bridge, cable.plan)
       or every plan: Plan { not is_allowed_answer(cable.bridge, plan) })
-  claim if result is some(step) {
-    step.joint < cable.plan.size and cable.plan[step.joint] != step.crossing and any goal: Plan {
-      is_nearest(cable, goal) and goal[step.joint] == step.crossing
-    }
-  }
+  claim if result is some(step) { leads_nearer(cable, step) }
 
   // The player is never told to make a crossing that would be refused.
   claim if result is some(step) {

@@ -1,24 +1,48 @@
-// A cable, and how the procession has fared on it.
+// A cable, how the procession has fared on it, and any hint that has been given for it.
 import ./cable { Cable }
+import ./solver { Hint, is_allowed_answer, leads_nearer }
+import ./route { Plan }
 import ./survey { Verdict, is_first_weak, is_sound }
 
 pub type Stage = waiting | walking | finished
 
-// Only this file can change a trial, so no handler can pair a cable with another's verdict.
+// Only this file can change a trial, so no handler can pair a cable with another's verdict or hint.
 pub type Trial {
   pub readonly cable: Cable,
   pub readonly verdict: Verdict,
   pub readonly stage: Stage,
+  pub readonly hint: Hint? = none,
 }
   claim (@verdict == :passes) == is_sound(@cable.bridge, @cable.plan)
   claim if @verdict is :fails_at(section) { is_first_weak(@cable.bridge, @cable.plan, section) }
+  // Nobody is told to change a cable that passes, or sent the long way round.
+  claim if @hint is some(step) {
+    not is_sound(@cable.bridge, @cable.plan) and leads_nearer(@cable, step)
+  }
   // Another cable takes a new trial, so any change calls the procession back.
   claim every method { identical(@cable, old @cable) }
 
 pub fn Trial.new(cable: Cable) -> Trial {
-  claim result.cable == cable and result.stage == :waiting
+  claim result.cable == cable and result.stage == :waiting and result.hint is none
 
   Trial { cable, verdict: cable.verdict(), stage: :waiting }
+}
+
+pub fn Trial.give_hint(edit self) {
+  claim (@hint is none)
+    == (is_sound(@cable.bridge, @cable.plan)
+      or every plan: Plan { not is_allowed_answer(@cable.bridge, plan) })
+  claim @stage == old @stage
+
+  @hint = solver.hint(@cable)
+}
+
+pub fn Trial.keep_hint(edit self, step: Hint) { @hint = step }
+
+pub fn Trial.drop_hint(edit self) {
+  claim @hint is none and @stage == old @stage
+
+  @hint = none
 }
 
 pub fn Trial.set_out(edit self) {
