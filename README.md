@@ -36,7 +36,8 @@ Where the brief was silent, these were chosen:
   fewest that will do.
 - A pass counts once the procession sets out. Any change to the cable calls the procession back.
 - A hint leads toward the nearest cable that passes, which is the one that differs at the fewest
-  joints. It may not have the fewest crossings.
+  joints. It may not have the fewest crossings. A hint that takes two presses is worked out again
+  after the first, so it may move to another knot, or go because the cable now passes.
 - A bridge's gold medal is for a pass with the fewest crossings, and a worse pass takes nothing
   away.
 - A wild gorge's address always gives the same cords, loads and allowance.
@@ -74,8 +75,9 @@ the page draws, or which values it passes to these functions, so those are only 
 - Each of the twelve bridges, and each wild gorge, allows just one crossing more than its fewest
   (levels.stet). For a gorge that's checked each time that one is made: the generator draws again
   until the solver agrees.
-- There's a hint just when the cable fails and some allowed cable passes. It's a step toward a
-  nearest one, and the allowance has room for it (solver.stet).
+- Asking gives a hint just when the cable fails and some allowed cable passes. It's a step toward a
+  nearest one, and the allowance has room for it (solver.stet). Whatever a handler does, a hint
+  that's up is such a step for the cable as it is now, and that cable fails (trial.stet).
 - Noting a pass leaves that bridge with the better of its old best and the cable's count, and
   changes nothing else. A failure changes nothing, and saving a draft changes no best. A trial earns
   a medal just when it passes, and gold just when it also has the fewest crossings (record.stet). A

@@ -49,11 +49,11 @@ pub helper attempt(level: Level, on.set_out) {
       return
     }
 
-    // A hint can take two presses to follow, so it stays up between them.
+    // A hint can take two presses to follow, so it's worked out again between them.
     earlier = @hint
     change_to(changed)
     if earlier is some(step) and step.joint == joint and step.crossing != crossing {
-      @trial.keep_hint(step)
+      @trial.give_hint()
     }
   }
 

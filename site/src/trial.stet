@@ -1,7 +1,7 @@
 // A cable, how the procession has fared on it, and any hint that has been given for it.
 import ./cable { Cable }
-import ./solver { Hint, is_allowed_answer, leads_nearer }
 import ./route { Plan }
+import ./solver { Hint, is_allowed_answer, leads_nearer }
 import ./survey { Verdict, is_first_weak, is_sound }
 
 pub type Stage = waiting | walking | finished
@@ -36,8 +36,6 @@ pub fn Trial.give_hint(edit self) {
 
   @hint = solver.hint(@cable)
 }
-
-pub fn Trial.keep_hint(edit self, step: Hint) { @hint = step }
 
 pub fn Trial.drop_hint(edit self) {
   claim @hint is none and @stage == old @stage
