@@ -106,6 +106,8 @@ the page draws, or which values it passes to these functions, so those are only 
   opens at. Two tabs are played in turn on one bridge, beside the model.
 - All that the page draws and says, such as the cords, the gauges, the written sum and the praise,
   and its buttons and keys. The glide and the walk are tested with reduced motion too.
+- That the knots stay where they are, and big enough to press, whatever the page says around them.
+  The largest bridge is tried in eleven windows, from a small phone's to a desktop's.
 
 The scenery, the style sheets' own animations and the help's wording were only looked at. Nobody has
 tried it with a screen reader.

@@ -30,6 +30,8 @@ body { background: var(--cloth) }
 }
 
 .game { display: flex; flex: 1; flex-direction: column; min-height: 0 }
+
+/* A bar's height doesn't follow its words, or the knots would move under the pointer. */
 .bar {
   display: flex;
   flex: none;
@@ -37,7 +39,7 @@ body { background: var(--cloth) }
   align-items: center;
   justify-content: space-between;
   width: min(100%, 84rem);
-  min-height: 3.6rem;
+  height: 3.6rem;
   margin-inline: auto;
   padding: 0.5rem 1.5rem;
 }
@@ -45,9 +47,15 @@ body { background: var(--cloth) }
 .bench-frame { display: flex; flex: 0 1 auto; min-height: 0; max-height: max(49dvh, 19rem); padding: 0 1.25rem }
 .lost { display: grid; flex: 1; gap: 1.5rem; place-content: center; justify-items: center }
 
-/* The masthead takes two rows here, so a short window scrolls before the cable gets tiny. */
+/* The masthead and the details take two rows here, so a short window scrolls before the cable gets tiny. */
 @media (max-width: 1060px) {
-  .page { min-height: 45rem }
+  .page { min-height: 46rem }
+  .details { flex-direction: column; justify-content: center; height: 5rem; padding-inline: 0.75rem }
+}
+
+/* The message takes a row of its own here. */
+@media (max-width: 900px) {
+  .controls { flex-wrap: wrap; height: 6.6rem }
 }
 
 /* Here the cable runs down the page, and the controls stay in reach at the bottom. */
@@ -61,7 +69,8 @@ body { background: var(--cloth) }
     position: sticky;
     bottom: 0;
     order: 3;
-    flex-wrap: wrap;
+    height: auto;
+    min-height: 3.6rem;
     margin-top: auto;
     border-top: 1px solid #4b392e;
     background: #1d1411;

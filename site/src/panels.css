@@ -18,6 +18,14 @@
 .working { margin: 0; color: var(--faded); font-size: 1rem; text-wrap: balance }
 .working b { padding: 0.05em 0.35em; border-radius: 0.35em; background: var(--dye); color: #1d1411 }
 
+/* With room for two lines, a long message doesn't move the buttons below it. */
+@media (min-width: 641px) and (max-width: 900px) and (orientation: landscape) {
+  .message { flex-basis: 100%; align-content: center; min-height: 2.4em }
+  .tools { margin-inline-end: auto }
+  .crossings { flex-wrap: nowrap }
+  .tag { flex: none }
+}
+
 /* Nothing above the cable may change its height, or the knots would move under the finger. */
 @media (max-width: 640px), (max-width: 900px) and (orientation: portrait) {
   .crossings { order: 2; justify-content: center; padding: 0 0.75rem 1rem }
