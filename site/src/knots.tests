@@ -97,6 +97,13 @@ test "the sum follows the arrows to the section beyond the knot" {
   expect working(tab).starts_with("Section 3:")
 }
 
+test "going back from the first knot shows the first section's sum" {
+  tab = open_bridge("3")
+  tab.press_in("Cross red and gold after section 1", "left")
+  expect working(tab) == "Section 1: 3×2 + 4 + 3×2 = 16, and it needs 14"
+  expect tab.is_focused("Cross red and gold after section 1")
+}
+
 test "a screen reader is told each cord's strengths, and what it has to spare" {
   tab = open_bridge("3")
   tab.click("Cross red and gold after section 3")
