@@ -104,6 +104,27 @@ test "going back from the first knot shows the first section's sum" {
   expect tab.is_focused("Cross red and gold after section 1")
 }
 
+test "the arrows can show every sum that the pointer can, whichever way the cable runs" {
+  tab = open_bridge(each("1", "8"))
+  (width, onward, back) = each((1280, "right", "left"), (390, "down", "up"))
+  tab.resize(width, 800)
+  count = tab.count(css(".ordinal"))
+  var by_arrows = List<Text>(), by_pointer = List<Text>()
+  tab.focus(css("#knot-0-0"))
+  for key in List.filled(count, onward) + List.filled(count, back) {
+    tab.press(key)
+    by_arrows.push(working(tab))
+  }
+
+  for number in 1..=count {
+    tab.hover(css(".ordinal", text: "{number}"))
+    expect working(tab).starts_with("Section {number}:")
+    by_pointer.push(working(tab))
+  }
+
+  expect by_pointer.filter(sum => not by_arrows.has(sum)) == []
+}
+
 test "a screen reader is told each cord's strengths, and what it has to spare" {
   tab = open_bridge("3")
   tab.click("Cross red and gold after section 3")
