@@ -38,6 +38,8 @@ Where the brief was silent, these were chosen:
 - A hint leads toward the nearest cable that passes, which is the one that differs at the fewest
   joints. It may not have the fewest crossings. A hint that takes two presses is worked out again
   after the first, so it may move to another knot, or go because the cable now passes.
+- The arrow keys write out the sum for the section beyond the knot that they come to. Going back
+  from the first knot gives the first section's.
 - A bridge's gold medal is for a pass with the fewest crossings, and a worse pass takes nothing
   away.
 - A wild gorge's address always gives the same cords, loads and allowance.

@@ -15,7 +15,9 @@ pub view Knots(game: attempt, layout: Layout) {
     if list_keys.move_for(key.key, along) is some(move) {
       next = step(move, joint, layout.sections - 1)
       Window.focus(knot_id(next, gap))
-      game.inspect(next + 1)
+
+      // The sum is for the section beyond the knot, so the first section is one more step back.
+      game.inspect(if joint == 0 and move == :previous { 0 } else { next + 1 })
     } else if list_keys.move_for(key.key, across) is some(move) {
       Window.focus(knot_id(joint, step(move, gap, layout.lanes - 1)))
     } else {
