@@ -47,7 +47,8 @@ Where the brief was silent, these were chosen:
   one's undo. If this one missed that change, its next is dropped, and it shows the other's cable.
 - A saved draft or best that's damaged is dropped by itself, and the others are kept. If the saved
   text isn't a JSON object at all, the journey starts afresh.
-- With reduced motion, the cords jump into place, and the walk is over as soon as it begins.
+- With reduced motion, the cords and gauges jump into place, and the walk is over as soon as it
+  begins.
 
 ## What's proved
 
@@ -107,11 +108,12 @@ the page draws, or which values it passes to these functions, so those are only 
 - Reading a record that's partly damaged, playing with the storage full, and which bridge the page
   opens at. Two tabs are played in turn on one bridge, beside the model.
 - All that the page draws and says, such as the cords, the gauges, the written sum and the praise,
-  and its buttons and keys. The glide and the walk are tested with reduced motion too.
+  and its buttons and keys. The glide and the walk are tested with reduced motion too, and a script
+  checks that it turns off every animation in the project's style sheets.
 - That the knots stay where they are, and big enough to press, whatever the page says around them.
   The largest bridge is tried in eleven windows, from a small phone's to a desktop's.
 
-The scenery, the style sheets' own animations and the help's wording were only looked at. Nobody has
+The scenery, how the style sheets' animations look and the help's wording have no tests. Nobody has
 tried it with a screen reader.
 
 ## The code

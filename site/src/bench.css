@@ -11,7 +11,7 @@
 
 .column { --tone: var(--sound) }
 .column.weak { --tone: var(--weak) }
-.ground { fill: #fff; fill-opacity: 0.035; transition: fill 0.3s, fill-opacity 0.3s }
+.ground { fill: #fff; fill-opacity: 0.035 }
 .weak .ground { fill: #e8432c; fill-opacity: 0.24 }
 .ordinal { fill: var(--faded); font-size: 14px }
 .inspected .ground { stroke: var(--paper); stroke-opacity: 0.3; stroke-width: 1.2 }
@@ -21,7 +21,7 @@
 
 .strength { fill: var(--tone); font-size: 21px; font-weight: 700 }
 .track { fill: #000; fill-opacity: 0.45 }
-.filled { fill: var(--tone); transition: width 0.4s }
+.filled { fill: var(--tone) }
 .notch { fill: var(--paper) }
 .load { fill: var(--faded); font-size: 14px }
 .weak .load { fill: var(--paper) }
@@ -33,3 +33,8 @@
 .cords { pointer-events: none }
 .shortfall { stroke: var(--weak); stroke-width: 3; stroke-dasharray: 2 8; stroke-linecap: round }
 .beam { fill: #7b5536; stroke: #3a2616; stroke-width: 1.5 }
+
+@media (prefers-reduced-motion: no-preference) {
+  .ground { transition: fill 0.3s, fill-opacity 0.3s }
+  .filled { transition: width 0.4s }
+}

@@ -21,8 +21,10 @@
 .leg { stroke: var(--leg, #2a1d1a); stroke-width: 3; stroke-linecap: round }
 
 /* The procession sets --gait to `stride` while it's walking. */
-.leg { animation: var(--gait, none) 0.28s ease-in-out infinite alternate }
-.leg.other { animation-direction: alternate-reverse }
+@media (prefers-reduced-motion: no-preference) {
+  .leg { animation: var(--gait, none) 0.28s ease-in-out infinite alternate }
+  .leg.other { animation-direction: alternate-reverse }
+}
 
 @keyframes stride {
   from { rotate: -24deg }

@@ -2,7 +2,6 @@
 rect { fill: transparent }
 circle { fill: #3d2d25; stroke: #8f7862; stroke-width: 1.2 }
 path { fill: none; stroke: #d5c3aa; stroke-width: 1.6; stroke-linecap: round }
-circle, path { transition: scale 0.15s }
 
 .crossed circle { fill: none; stroke: var(--paper); scale: 1.15 }
 .crossed path { display: none }
@@ -16,6 +15,7 @@ circle, path { transition: scale 0.15s }
 .knot circle.beacon { fill: none; stroke: #fff; stroke-width: 3; scale: 1 }
 
 @media (prefers-reduced-motion: no-preference) {
+  circle, path { transition: scale 0.15s }
   .beacon { animation: beckon 0.7s ease-in-out infinite alternate }
 }
 
