@@ -71,6 +71,17 @@ test "a hint goes when the cable is changed elsewhere" {
   expect tab.count(css(".beacon")) == 0
 }
 
+test "a hint gives way to a refusal or a walk, and a refusal gives way to a hint" {
+  tab = open_bridge("4")
+  tab.click("Hint")
+  tab.click("Cross red and gold after section 1")
+  expect message(tab).ends_with("Remove one first.") and tab.count(css(".beacon")) == 0
+  tab.click("Hint")
+  expect message(tab) == "Hint: remove the crossing after section 2."
+  send_and_skip(tab)
+  expect message(tab).starts_with("The llama stops") and tab.count(css(".beacon")) == 0
+}
+
 test "pressing where the hints point solves every bridge of the journey" {
   set_time_limit(120s)
   tab = open_bridge("{each(1..=12)}")
