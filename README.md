@@ -16,6 +16,19 @@ It's written in Stet, whose pages are experimental. It has only been tried in Ch
     stet test           # runs the tests, some of which need Chromium
     stet release        # writes the site to site/dist
 
+## Open questions
+
+The brief says nothing about saving, so these are left for its owner.
+
+- Should a medal need its cable? Only a best's count is saved, and it's believed. So a 0 or a -5
+  that's written by hand gives a gold for good, and an old medal stays if a later version changes a
+  bridge's cords. Saving the winning cable, and judging it again on each visit, would stop both, but
+  the medals that are saved now have no cable to show.
+- Should the record outlast a crash? A browser that's killed can lose its last minute of saves.
+  Stet's `:unsent` storage would keep them, and the existing records would have to be moved there.
+- Should the page list the wild gorges that someone has tried? Their crossings and bests are saved,
+  but no medal is shown for one, and only its address or the browser's history leads back to it.
+
 ## The rules
 
 From the brief:
@@ -45,8 +58,9 @@ Where the brief was silent, these were chosen:
 - A wild gorge's address always gives the same cords, loads and allowance.
 - Tabs that have the same bridge open show the same cable. A change from another tab clears this
   one's undo. If this one missed that change, its next is dropped, and it shows the other's cable.
-- A saved draft or best that's damaged is dropped by itself, and the others are kept. If the saved
-  text isn't a JSON object at all, the journey starts afresh.
+- A saved draft or best that can't be read is dropped by itself, and the others are kept. If the
+  saved text isn't a JSON object at all, the journey starts afresh. If it has been edited to name a
+  bridge twice among the drafts or the bests, all of those are dropped.
 - With reduced motion, the cords and gauges jump into place, and the walk is over as soon as it
   begins.
 
@@ -86,12 +100,12 @@ the page draws, or which values it passes to these functions, so those are only 
   a medal just when it passes, and gold just when it also has the fewest crossings (record.stet). A
   best that's already in storage is believed, even if someone wrote it by hand.
 - A record reads back from its JSON as it was, and a saved draft that fits its bridge is the cable
-  that's restored. A change to the cable is saved unless the bridge has some other draft than the
-  one that the player saw, and then that draft is kept (record.stet).
+  that's restored. A changed cable becomes the bridge's draft, unless the bridge has some other
+  draft than the one that the player saw, and then that draft is kept (record.stet).
 
 ## What's checked as it runs
 
-- A trial is noted only under the bridge that its cable was made for.
+- A trial is noted, and a draft is kept, only under the bridge that its cable was made for.
 - A crossing that the page sets, and a cord, lane or section that it asks about, is on the bridge.
 
 ## What's only tested
