@@ -16,19 +16,6 @@ It's written in Stet, whose pages are experimental. It has only been tried in Ch
     stet test           # runs the tests, some of which need Chromium
     stet release        # writes the site to site/dist
 
-## Open questions
-
-The brief says nothing about saving, so these are left for its owner.
-
-- Should a medal need its cable? Only a best's count is saved, and it's believed. So a 0 or a -5
-  that's written by hand gives a gold for good, and an old medal stays if a later version changes a
-  bridge's cords. Saving the winning cable, and judging it again on each visit, would stop both, but
-  the medals that are saved now have no cable to show.
-- Should the record outlast a crash? A browser that's killed can lose its last minute of saves.
-  Stet's `:unsent` storage would keep them, and the existing records would have to be moved there.
-- Should the page list the wild gorges that someone has tried? Their crossings and bests are saved,
-  but no medal is shown for one, and only its address or the browser's history leads back to it.
-
 ## The rules
 
 From the brief:
@@ -48,9 +35,6 @@ Where the brief was silent, these were chosen:
 - There's room for one crossing between two sections. Each bridge allows one crossing more than the
   fewest that will do.
 - A pass counts once the procession sets out. Any change to the cable calls the procession back.
-- A hint leads toward the nearest cable that passes, which is the one that differs at the fewest
-  joints. It may not have the fewest crossings. A hint that takes two presses is worked out again
-  after the first, so it may move to another knot, or go because the cable now passes.
 - The arrow keys write out the sum for the section beyond the knot that they come to. Going back
   from the first knot gives the first section's.
 - A bridge's gold medal is for a pass with the fewest crossings, and a worse pass takes nothing
@@ -58,11 +42,51 @@ Where the brief was silent, these were chosen:
 - A wild gorge's address always gives the same cords, loads and allowance.
 - Tabs that have the same bridge open show the same cable. A change from another tab clears this
   one's undo. If this one missed that change, its next is dropped, and it shows the other's cable.
-- A saved draft or best that can't be read is dropped by itself, and the others are kept. If the
-  saved text isn't a JSON object at all, the journey starts afresh. If it has been edited to name a
-  bridge twice among the drafts or the bests, all of those are dropped.
+- A saved draft, best or tassel that can't be read is dropped by itself, and the others are kept.
+  So is the note that a tassel was given up. If the saved text isn't a JSON object at all, the
+  journey starts afresh. If it has been edited to name a bridge twice in one table, that table is
+  dropped.
 - With reduced motion, the cords and gauges jump into place, and the walk is over as soon as it
   begins.
+
+Hints:
+
+- On a bridge with no medal, hints aim at any cable that passes. Once it has one, they aim at a pass
+  with the fewest crossings, and say "for gold". Hint and its key are off during the walk, and when
+  the cable meets the aim.
+- The goal is the nearest cable that meets the aim, which is the one that differs at the fewest
+  joints. A tie goes to the one with fewer crossings, and then to the first that the solver finds.
+  Removals come first, and otherwise the changes go from the near bank.
+- Each ask on an unchanged cable goes one degree further. The first says how many changes it takes,
+  and how many of the player's crossings can stay. The second names the joint of the next change,
+  and lights all its knots. The third gives the move, and stays up. A double click or a held key
+  goes one degree only.
+- A change, a refused crossing or a walk takes a hint down, and so does a medal from another tab
+  that changes the aim. The next ask is then a first degree.
+- A move that takes two presses is worked out again after the first, still at the third degree. So
+  it may go to another knot, or go away because the cable now meets the aim.
+- In a tab that missed a change to the cable or the aim, the next ask only brings it up to date, and
+  costs nothing.
+
+Tassels:
+
+- Sending a cable with the fewest crossings earns a tassel, if no second or third degree has ever
+  been shown for that bridge in this browser. Until it's earned or given up, a first degree warns
+  that asking again gives it up. Either is for good, and hints never affect a medal.
+- The tassel is saved as the procession sets out. It hangs from the bridge's number, and the praise
+  for a gold cable mentions it. Every bridge shows its medal and tassel beside its title.
+- A record from before there were tassels has none, and counts as having had no hints.
+- What's saved is believed, without its cable. A crash may lose the last minute of saves.
+
+These must always hold:
+
+- A hint on the screen is true of the cable on the bench. Each move that's followed leaves exactly
+  one change fewer and is never refused, and the last meets the aim.
+- Nobody earns a tassel after being shown a place or a move on that bridge, and nobody else who wins
+  its gold is denied one.
+- No medal or tassel is ever lost by playing.
+- No hint moves the knots, and each can be read in full on a phone. In a 1366×640 window, bridge
+  12's numbers are at least 11 pixels, with no scrolling and the procession in view.
 
 ## What's proved
 
