@@ -10,6 +10,7 @@ import ./trial { Trial }
 
 pub helper attempt(level: Level, on.set_out) {
   live draft = saved.record.draft_for(level)
+  live aim = saved.record.aim(level)
   var trial = Trial(@draft else level.start)
   var history = undo.History<Cable>.new()
 
@@ -31,6 +32,7 @@ pub helper attempt(level: Level, on.set_out) {
   pub live marked = @trial.marked()
   pub live can_undo = @history.can_undo()
   pub live can_redo = @history.can_redo()
+  pub live can_hint = @stage != :walking and not level.is_met_by(@aim, @cable)
   pub live is_untouched = @cable == level.start
 
   // The section whose sum is written out, which is the first weak one unless another is chosen.
@@ -50,10 +52,10 @@ pub helper attempt(level: Level, on.set_out) {
     }
 
     // A hint can take two presses to follow, so it's worked out again between them.
-    earlier = @hint
+    earlier = @hint?.step
     change_to(changed)
     if earlier is some(step) and step.joint == joint and step.crossing != crossing {
-      @trial.give_hint()
+      @trial.give_hint(@aim)
     }
   }
 
@@ -70,7 +72,7 @@ pub helper attempt(level: Level, on.set_out) {
   }
 
   pub fn give_hint() {
-    @trial.give_hint()
+    @trial.give_hint(@aim)
     if @hint is not none { @was_refused = false }
   }
 
@@ -101,6 +103,13 @@ pub helper attempt(level: Level, on.set_out) {
     }
   }
 
+  // A medal from another tab can change the aim while a hint is up.
+  task follow_aim {
+    restart on @aim
+
+    @trial.drop_hint()
+  }
+
   pub fn send() {
     if @stage == :walking { return }
 
@@ -108,7 +117,6 @@ pub helper attempt(level: Level, on.set_out) {
     saved.note_trial(level, @cable)
     @was_refused = false
     @walked = 0.0
-    @trial.drop_hint()
     @trial.set_out()
     on.set_out()
   }

@@ -53,8 +53,8 @@ view Knot(game: attempt, layout: Layout, joint: Size, gap: Size, is_current: Boo
   live at = layout.point(layout.joint(joint), layout.gap(gap))
   live is_crossed = game.cable.plan[joint]?.gap() == gap
   live is_hinted = game.hint is some(hint)
-    and hint.joint == joint
-    and (if hint.crossing is some(wanted) { wanted.gap() == gap } else { @is_crossed })
+    and hint.step.joint == joint
+    and (if hint.step.crossing is some(wanted) { wanted.gap() == gap } else { @is_crossed })
 
   fn press(key: KeyEvent) {
     match key.key {

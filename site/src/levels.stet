@@ -3,7 +3,7 @@ import ./bridge { Bridge, cords_from }
 import ./cable { Cable }
 import ./gorges { Grade }
 import ./route { Crossing, Plan }
-import ./solver { is_fewest }
+import ./solver { Aim, is_fewest, meets, needs_hint }
 
 pub type Sky = dawn | noon | dusk | night
 
@@ -18,6 +18,16 @@ pub type Level {
 }
   // The gold medal can be won, and nobody could use fewer crossings than it asks for.
   claim is_fewest(@start.bridge, @fewest) and @fewest <= @start.bridge.allowance
+
+pub fn Level.is_met_by(self, aim: Aim, cable: Cable) -> Bool {
+  require cable.bridge == @start.bridge
+  claim result == meets(cable.bridge, aim, cable.plan)
+
+  // Any other cable has a hint to be given.
+  claim result != needs_hint(cable, aim)
+
+  cable.verdict() == :passes and (aim == :pass or cable.crossing_count() == @fewest)
+}
 
 pub const max_gorge_number = 99_999
 

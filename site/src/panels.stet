@@ -14,8 +14,8 @@ pub view Status(game: attempt) {
       <span class="alarm">
         "This bridge allows {game.cable.bridge.allowance} crossings. Remove one first."
       </span>
-    } else if game.hint is some(step) {
-      <span class="advice">"{words.advice(game.cable, step)}"</span>
+    } else if game.hint is some(hint) {
+      <span class="advice">"{words.advice(game.cable, hint)}"</span>
     } else if game.marked is some(section) {
       <span class="alarm">"{words.refusal(game.cable, section)}"</span>
     } else if game.has_crossed {
@@ -46,7 +46,7 @@ pub view Tools(game: attempt) {
     <Tool
       label="Hint"
       icon={icons.lightbulb}
-      disabled={game.verdict == :passes}
+      disabled={not game.can_hint}
       on.click={game.give_hint()}
     />
   </div>

@@ -35,3 +35,14 @@ pub fn follow_hints(tab: BrowserTab) {
     }
   }
 }
+
+// Makes a crossing between two cords that are uncrossed there, as in put(tab, "red", "gold", 3).
+pub fn put(tab: BrowserTab, upper: Str, under: Str, after: Int) {
+  place = "after section {after}"
+  if tab.is_visible("Cross {upper} and {under} {place}") {
+    tab.click("Cross {upper} and {under} {place}")
+  } else {
+    tab.click("Cross {under} and {upper} {place}")
+    tab.click("Crossed {under} over {upper} {place}")
+  }
+}

@@ -3,7 +3,7 @@ import json { Json, RawJson }
 import ./cable { Cable }
 import ./levels { Level }
 import ./route { Plan }
-import ./solver { crossings_in, is_fewest }
+import ./solver { Aim, crossings_in, is_fewest }
 import ./survey { is_sound }
 
 // Both are by the level's id. A best is the fewest crossings that have carried the procession.
@@ -93,6 +93,13 @@ pub fn Record.medal(self, level: Level) -> Medal {
 
   best = @bests.get(level.id) else return :unbuilt
   if best <= level.fewest { :finest } else { :built }
+}
+
+// What the bridge's hints lead to.
+pub fn Record.aim(self, level: Level) -> Aim {
+  claim (result == :gold) == @bests.has(level.id)
+
+  if @medal(level) == :unbuilt { :pass } else { :gold }
 }
 
 // The cable as the player left it, if they've changed it. A draft that doesn't fit the bridge is

@@ -117,10 +117,20 @@ fn holds(bridge: Bridge, start: [Crossing?], places: [Place]) -> Bool {
 }
 
 // A joint to change, and what it should have.
-pub data Hint { joint: Size, crossing: Crossing? }
+pub data Step { joint: Size, crossing: Crossing? }
 
-pub spec fn is_allowed_answer(bridge: Bridge, plan: [Crossing?]) -> Bool {
-  is_answer(bridge, plan) and crossings_in(plan) <= bridge.allowance
+// Hints lead to any cable that passes, or to one that also has the fewest crossings.
+pub type Aim = pass | gold
+
+pub spec fn meets(bridge: Bridge, aim: Aim, plan: [Crossing?]) -> Bool {
+  is_answer(bridge, plan)
+    and crossings_in(plan) <= bridge.allowance
+    and (aim == :pass or is_fewest(bridge, crossings_in(plan)))
+}
+
+// The cable doesn't meet the aim, and some other would.
+pub spec fn needs_hint(cable: Cable, aim: Aim) -> Bool {
+  not meets(cable.bridge, aim, cable.plan) and any plan: Plan { meets(cable.bridge, aim, plan) }
 }
 
 // At how many joints two plans differ.
@@ -128,28 +138,24 @@ pub spec fn distance(one: [Crossing?], other: [Crossing?]) -> Int {
   range_list(0, other.size).count(joint => one.get(joint) != other.get(joint))
 }
 
-pub spec fn is_nearest(cable: Cable, goal: [Crossing?]) -> Bool {
-  is_allowed_answer(cable.bridge, goal) and every plan: Plan {
-    if is_allowed_answer(cable.bridge, plan) {
-      distance(cable.plan, plan) >= distance(cable.plan, goal)
-    }
+pub spec fn is_nearest(cable: Cable, aim: Aim, goal: [Crossing?]) -> Bool {
+  meets(cable.bridge, aim, goal) and every plan: Plan {
+    if meets(cable.bridge, aim, plan) { distance(cable.plan, plan) >= distance(cable.plan, goal) }
   }
 }
 
-// Whether a step changes the cable, and makes one joint as it is in a nearest answer.
-pub spec fn leads_nearer(cable: Cable, step: Hint) -> Bool {
+// Whether a step changes the cable, and makes one joint as it is in a nearest goal.
+pub spec fn leads_nearer(cable: Cable, aim: Aim, step: Step) -> Bool {
   step.joint < cable.plan.size and cable.plan[step.joint] != step.crossing and any goal: Plan {
-    is_nearest(cable, goal) and goal[step.joint] == step.crossing
+    is_nearest(cable, aim, goal) and goal[step.joint] == step.crossing
   }
 }
 
-// One step toward the passing plan that's nearest to the player's. It's none if the cable passes
-// already, or if nothing does. Removals come first, so that there's room for each step.
-pub fn hint(cable: Cable) -> Hint? {
-  claim (result is none)
-    == (is_sound(cable.bridge, cable.plan)
-      or every plan: Plan { not is_allowed_answer(cable.bridge, plan) })
-  claim if result is some(step) { leads_nearer(cable, step) }
+// One step toward the nearest plan that meets the aim. It's none if the cable meets it already, or
+// if nothing does. Removals come first, so that there's room for each step.
+pub fn hint(cable: Cable, aim: Aim) -> Step? {
+  claim (result is not none) == needs_hint(cable, aim)
+  claim if result is some(step) { leads_nearer(cable, aim, step) }
 
   // The player is never told to make a crossing that would be refused.
   claim if result is some(step) {
@@ -157,12 +163,20 @@ pub fn hint(cable: Cable) -> Hint? {
       and crossings_in(cable.plan.with_item_at(step.joint, step.crossing)) <= cable.bridge.allowance
   }
 
-  plans = solutions(cable.bridge, cable.bridge.allowance)
+  plans = goals(cable.bridge, aim)
   goal = try plans.min_by(plan => (steps_between(cable.plan, plan).size, count_crossings(plan)))
   steps_between(cable.plan, goal).min_by(step => (step.crossing is not none, step.joint))
 }
 
-fn steps_between(present: [Crossing?], goal: [Crossing?]) -> List<Hint> {
+fn goals(bridge: Bridge, aim: Aim) -> List<Plan> {
+  claim every plan: Plan { result.has(plan) == meets(bridge, aim, plan) }
+
+  if aim == :pass { return solutions(bridge, bridge.allowance) }
+  limit = fewest(bridge) else return []
+  solutions(bridge, limit)
+}
+
+fn steps_between(present: [Crossing?], goal: [Crossing?]) -> List<Step> {
   claim result.size == distance(present, goal)
   claim every step in result {
     step.joint < goal.size
@@ -171,12 +185,12 @@ fn steps_between(present: [Crossing?], goal: [Crossing?]) -> List<Hint> {
   }
 
   claim every joint, crossing in goal {
-    present[joint] == crossing or result.has(Hint { joint, crossing })
+    present[joint] == crossing or result.has(Step { joint, crossing })
   }
 
-  var steps = List<Hint>()
+  var steps = List<Step>()
   for joint, crossing in goal {
-    if present[joint] != crossing { steps.push(Hint { joint, crossing }) }
+    if present[joint] != crossing { steps.push(Step { joint, crossing }) }
   }
 
   steps

@@ -8,22 +8,27 @@ test "the search finds just the plans that pass the plain model" {
   expect fewest(bridge) == expected.map(plan => count_crossings(plan)).min()
 }
 
-test "hints lead from any cable to one that passes" (bridge_seed: u32, plan_seed: u32) {
+test "hints lead from any cable to one that meets the aim" (
+  bridge_seed: u32,
+  plan_seed: u32,
+  aim: Aim,
+) {
   bridge = small_bridge(bridge_seed)
   var cable = Cable.of(bridge, any_plan(bridge, plan_seed)) else return
   for _ in 0..bridge.joint_count() {
-    step = hint(cable) else break
+    step = hint(cable, aim) else break
     expect cable.set(step.joint, step.crossing)
   }
 
-  expect hint(cable) is none
+  expect hint(cable, aim) is none
   expect (cable.verdict() == :passes) == (fewest(bridge) is not none)
+  if aim == :gold and fewest(bridge) is some(count) { expect cable.crossing_count() == count }
 }
 
 test "a hint makes room before it adds a crossing" {
   bridge = Bridge { cords: cords_from("31333 3333"), loads: [12, 12, 12, 12], allowance: 1 }
   var cable = Cable.of(bridge, [none, none, over(0, 1)]) else panic("the plan doesn't fit")
-  expect hint(cable) == Hint { joint: 2, crossing: none }
+  expect hint(cable, :pass) == Step { joint: 2, crossing: none }
   expect cable.set(2, none)
-  expect hint(cable) == Hint { joint: 0, crossing: over(0, 1) }
+  expect hint(cable, :pass) == Step { joint: 0, crossing: over(0, 1) }
 }

@@ -1,10 +1,12 @@
 // A cable, how the procession has fared on it, and any hint that has been given for it.
 import ./cable { Cable }
 import ./route { Plan }
-import ./solver { Hint, is_allowed_answer, leads_nearer }
+import ./solver { Aim, Step, leads_nearer, needs_hint }
 import ./survey { Verdict, is_first_weak, is_sound }
 
 pub type Stage = waiting | walking | finished
+
+pub data Hint { aim: Aim, step: Step }
 
 // Only this file can change a trial, so no handler can pair a cable with another's verdict or hint.
 pub type Trial {
@@ -15,10 +17,11 @@ pub type Trial {
 }
   claim (@verdict == :passes) == is_sound(@cable.bridge, @cable.plan)
   claim if @verdict is :fails_at(section) { is_first_weak(@cable.bridge, @cable.plan, section) }
-  // Nobody is told to change a cable that passes, or sent the long way round.
-  claim if @hint is some(step) {
-    not is_sound(@cable.bridge, @cable.plan) and leads_nearer(@cable, step)
+  // Nobody is told to change a cable that meets the aim, or sent the long way round.
+  claim if @hint is some(hint) {
+    needs_hint(@cable, hint.aim) and leads_nearer(@cable, hint.aim, hint.step)
   }
+  claim if @stage == :walking { @hint is none }
   // Another cable takes a new trial, so any change calls the procession back.
   claim every method { identical(@cable, old @cable) }
 
@@ -28,13 +31,13 @@ pub fn Trial.new(cable: Cable) -> Trial {
   Trial { cable, verdict: cable.verdict(), stage: :waiting }
 }
 
-pub fn Trial.give_hint(edit self) {
-  claim (@hint is none)
-    == (is_sound(@cable.bridge, @cable.plan)
-      or every plan: Plan { not is_allowed_answer(@cable.bridge, plan) })
+pub fn Trial.give_hint(edit self, aim: Aim) {
+  claim (@hint is not none) == (@stage != :walking and needs_hint(@cable, aim))
+  claim if @hint is some(hint) { hint.aim == aim }
   claim @stage == old @stage
 
-  @hint = solver.hint(@cable)
+  if @stage == :walking { return }
+  @hint = solver.hint(@cable, aim).map(step => Hint { aim, step })
 }
 
 pub fn Trial.drop_hint(edit self) {
@@ -46,6 +49,7 @@ pub fn Trial.drop_hint(edit self) {
 pub fn Trial.set_out(edit self) {
   claim @stage == :walking
 
+  @hint = none
   @stage = :walking
 }
 

@@ -1,7 +1,8 @@
 // What the page says about a cable. People count sections from 1.
 import ./cable { Cable }
 import ./route { Crossing }
-import ./solver { Hint }
+import ./solver { Step }
+import ./trial { Hint }
 
 // Cords are told apart by their dyes, which come in this order.
 pub type Dye = red | gold | blue | green | white
@@ -83,8 +84,13 @@ pub fn praise(crossings: Int, fewest: Int) -> Text {
 }
 
 pub fn advice(cable: Cable, hint: Hint) -> Text {
-  crossing = hint.crossing else return "Hint: remove the crossing {joint_name(hint.joint)}."
-  "Hint: put {crossing_name(cable, hint.joint, crossing)} {joint_name(hint.joint)}."
+  heading = if hint.aim == :gold { "Hint for gold" } else { "Hint" }
+  "{heading}: {move_name(cable, hint.step)}."
+}
+
+fn move_name(cable: Cable, step: Step) -> Text {
+  crossing = step.crossing else return "remove the crossing {joint_name(step.joint)}"
+  "put {crossing_name(cable, step.joint, crossing)} {joint_name(step.joint)}"
 }
 
 // What the drawing of a cord shows, for someone who can't see it.
