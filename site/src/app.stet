@@ -25,10 +25,10 @@ view Game(level: Level) {
   live game = attempt(level, on.set_out: scene.show())
   var listener = shortcuts.Listener()
 
-  fn obey(order: Order) {
+  fn obey(order: Order, is_held: Bool) {
     match order {
       :send => @game.send()
-      :hint => @game.give_hint()
+      :hint => if not is_held { @game.give_hint() }
       :undo => @game.take_back()
       :redo => @game.redo()
       :help => help.open()
@@ -37,7 +37,9 @@ view Game(level: Level) {
 
   <div
     class="page dark"
-    on.keydown={if @listener.press(event, commands.all) is some(order) { obey(order) }}
+    on.keydown={
+      if @listener.press(event, commands.all) is some(order) { obey(order, event.repeat) }
+    }
   >
     <title>"{level.title} · Twist the Grass Cable"</title>
     <Masthead current_id={level.id}/>

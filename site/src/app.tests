@@ -22,7 +22,7 @@ test "an address that names no bridge says so, and leads back" {
 
 test "the shortcuts do what the help says, with nothing in focus" {
   tab = open_bridge("1")
-  tab.press("h")
+  for _ in 0..3 { tab.press("h") }
   expect message(tab).starts_with("Hint:")
   tab.click(css(".beacon"))
   tab.press("ctrl+z")

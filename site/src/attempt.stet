@@ -6,7 +6,7 @@ import ./motion
 import ./route { Crossing }
 import ./saved
 import ./terrain
-import ./trial { Trial }
+import ./trial { Hint, Trial }
 
 pub helper attempt(level: Level, on.set_out) {
   live draft = saved.record.draft_for(level)
@@ -51,12 +51,11 @@ pub helper attempt(level: Level, on.set_out) {
       return
     }
 
-    // A hint can take two presses to follow, so it's worked out again between them.
-    earlier = @hint?.step
+    // A move can take two presses to follow, so it's worked out again between them.
+    earlier = @hint
     change_to(changed)
-    if earlier is some(step) and step.joint == joint and step.crossing != crossing {
-      @trial.give_hint(@aim)
-    }
+    Hint { degree: :move, way, .. } = earlier else return
+    if way.next.joint == joint and way.next.crossing != crossing { @trial.give_hint(@aim, :move) }
   }
 
   pub fn start_over() { change_to(level.start) }
@@ -72,7 +71,7 @@ pub helper attempt(level: Level, on.set_out) {
   }
 
   pub fn give_hint() {
-    @trial.give_hint(@aim)
+    @trial.ask(@aim)
     if @hint is not none { @was_refused = false }
   }
 

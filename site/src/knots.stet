@@ -52,9 +52,11 @@ fn step(move: list_keys.Move, from: Size, count: Size) -> Size {
 view Knot(game: attempt, layout: Layout, joint: Size, gap: Size, is_current: Bool, on.arrive) {
   live at = layout.point(layout.joint(joint), layout.gap(gap))
   live is_crossed = game.cable.plan[joint]?.gap() == gap
-  live is_hinted = game.hint is some(hint)
-    and hint.step.joint == joint
-    and (if hint.step.crossing is some(wanted) { wanted.gap() == gap } else { @is_crossed })
+  live is_hinted = game.hint is some(hint) and hint.way.next.joint == joint and match hint.degree {
+    :how_far => false
+    :place => true
+    :move => if hint.way.next.crossing is some(wanted) { wanted.gap() == gap } else { @is_crossed }
+  }
 
   fn press(key: KeyEvent) {
     match key.key {

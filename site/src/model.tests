@@ -68,6 +68,26 @@ pub fn model_solutions(bridge: Bridge, limit: Int) -> List<Plan> {
   plans.filter(plan => model_first_weak(bridge, plan) is none)
 }
 
+// What a hint should say: the changes that it takes, the crossings that stay, and the next change.
+pub data ModelWay { changes: Int, staying: Int, joint: Size, crossing: Crossing? }
+
+pub fn model_way(bridge: Bridge, plan: Plan, is_for_gold: Bool) -> ModelWay? {
+  var goals = model_solutions(bridge, bridge.allowance)
+  goals.sort_by(goal => goal.count(joint => joint is not none))
+  least = (try goals.first()).count(joint => joint is not none)
+  if is_for_gold {
+    goals.retain(goal => goal.count(joint => joint is not none) == least)
+  }
+
+  joints = List.filled_by(plan.size, joint => joint)
+  goals.sort_by(goal => joints.count(joint => goal[joint] != plan[joint]))
+  goal = goals[0]
+  to_change = joints.filter(joint => goal[joint] != plan[joint])
+  joint = to_change.first_where(it => goal[it] is none) else try to_change.first()
+  staying = joints.count(it => plan[it] is not none and not to_change.has(it))
+  ModelWay { changes: to_change.size, staying, joint, crossing: goal[joint] }
+}
+
 pub fn any_plan(bridge: Bridge, seed: u32) -> Plan {
   var rng = random.new(seed)
   all = choices(bridge)

@@ -43,11 +43,13 @@ pub view Tools(game: attempt) {
       disabled={game.is_untouched}
       on.click={game.start_over()}
     />
+    // A double click is one ask, and so is a held Enter, which would click again and again.
     <Tool
       label="Hint"
       icon={icons.lightbulb}
       disabled={not game.can_hint}
-      on.click={game.give_hint()}
+      on.click={if event.click_count <= 1 { game.give_hint() }}
+      on.keydown={if event.key == "Enter" and event.repeat { event.prevent_default() }}
     />
   </div>
 }

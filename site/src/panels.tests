@@ -1,5 +1,7 @@
 import test_tabs { css }
-import ./reading { follow_hints, message, open_bridge, send_and_skip, strengths, tags, working }
+import ./reading {
+  ask, follow_hints, message, open_bridge, send_and_skip, strengths, tags, working,
+}
 
 with test_tabs
 
@@ -45,8 +47,7 @@ test "undo takes back a pass, with its bunting" {
 
 test "a hint lights its knot, and stays up until it has been followed" {
   tab = open_bridge("3")
-  tab.click("Hint")
-  expect message(tab) == "Hint: put gold over red after section 3."
+  expect ask(tab, times: 3) == "Hint: put gold over red after section 3."
   tab.click(css(".beacon"))
   expect message(tab) == "Hint: put gold over red after section 3."
   tab.click("Crossed red over gold after section 3")
@@ -57,8 +58,7 @@ test "a hint lights its knot, and stays up until it has been followed" {
 test "a hint goes if the first of its two presses already makes the cable pass" {
   tab = open_bridge("1")
   for joint in [0, 1, 1] { tab.click(css("#knot-{joint}-0")) }
-  tab.click("Hint")
-  expect message(tab) == "Hint: remove the crossing after section 1."
+  expect ask(tab, times: 3) == "Hint: remove the crossing after section 1."
   tab.click(css(".beacon"))
   expect message(tab) == "Every section holds, and every cord reaches."
   expect tab.count(css(".beacon")) == 0
@@ -66,18 +66,17 @@ test "a hint goes if the first of its two presses already makes the cable pass" 
 
 test "a hint goes when the cable is changed elsewhere" {
   tab = open_bridge("3")
-  tab.click("Hint")
+  _ = ask(tab, times: 3)
   tab.click("Cross red and gold after section 5")
   expect tab.count(css(".beacon")) == 0
 }
 
 test "a hint gives way to a refusal or a walk, and a refusal gives way to a hint" {
   tab = open_bridge("4")
-  tab.click("Hint")
+  _ = ask(tab, times: 3)
   tab.click("Cross red and gold after section 1")
   expect message(tab).ends_with("Remove one first.") and tab.count(css(".beacon")) == 0
-  tab.click("Hint")
-  expect message(tab) == "Hint: remove the crossing after section 2."
+  expect ask(tab, times: 3) == "Hint: remove the crossing after section 2."
   send_and_skip(tab)
   expect message(tab).starts_with("The llama stops") and tab.count(css(".beacon")) == 0
 }

@@ -25,11 +25,19 @@ pub fn send_and_skip(tab: BrowserTab) {
   tab.click("Skip the walk")
 }
 
+// Asks for a hint this many times, and returns what the last one says.
+pub fn ask(tab: BrowserTab, times: Int = 1) -> Text {
+  for _ in 0..times { tab.click("Hint") }
+  message(tab)
+}
+
+pub fn lit_knots(tab: BrowserTab) -> Int { tab.count(css(".beacon")) }
+
 // Presses wherever the hints point, until the cable passes. A knot may need a second press.
 pub fn follow_hints(tab: BrowserTab) {
   for _ in 0..10 {
     if tab.is_disabled("Hint") { return }
-    tab.click("Hint")
+    _ = ask(tab, times: 3)
     for _ in 0..2 {
       if tab.count(css(".beacon")) == 1 { tab.click(css(".beacon")) }
     }

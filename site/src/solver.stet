@@ -144,28 +144,56 @@ pub spec fn is_nearest(cable: Cable, aim: Aim, goal: [Crossing?]) -> Bool {
   }
 }
 
-// Whether a step changes the cable, and makes one joint as it is in a nearest goal.
-pub spec fn leads_nearer(cable: Cable, aim: Aim, step: Step) -> Bool {
-  step.joint < cable.plan.size and cable.plan[step.joint] != step.crossing and any goal: Plan {
-    is_nearest(cable, aim, goal) and goal[step.joint] == step.crossing
-  }
+// How many changes it takes to meet an aim, how many crossings are left alone, and what comes next.
+pub data Way { changes: Int, staying: Int, next: Step }
+
+// Whether all of a way is true of one nearest goal, and its step changes the cable.
+pub spec fn leads_nearer(cable: Cable, aim: Aim, way: Way) -> Bool {
+  way.next.joint < cable.plan.size
+    and cable.plan[way.next.joint] != way.next.crossing
+    and any goal: Plan {
+      is_nearest(cable, aim, goal)
+        and way.changes == distance(cable.plan, goal)
+        and way.staying == crossings_shared(cable.plan, goal)
+        and way.next.crossing == goal[way.next.joint]
+    }
 }
 
-// One step toward the nearest plan that meets the aim. It's none if the cable meets it already, or
-// if nothing does. Removals come first, so that there's room for each step.
-pub fn hint(cable: Cable, aim: Aim) -> Step? {
+pub spec fn crossings_shared(one: [Crossing?], other: [Crossing?]) -> Int {
+  range_list(0, other.size)
+    .count(joint => other[joint] is not none and one.get(joint) == some(other[joint]))
+}
+
+pub spec fn has_room_for(cable: Cable, step: Step) -> Bool {
+  fits(step.crossing, cable.bridge)
+    and crossings_in(cable.plan.with_item_at(step.joint, step.crossing)) <= cable.bridge.allowance
+}
+
+// The way to the nearest plan that meets the aim. It's none if the cable meets it already, or if
+// nothing does. Removals come first, so that there's room for each step.
+pub fn find_way(cable: Cable, aim: Aim) -> Way? {
   claim (result is not none) == needs_hint(cable, aim)
-  claim if result is some(step) { leads_nearer(cable, aim, step) }
+  claim if result is some(way) { leads_nearer(cable, aim, way) }
 
   // The player is never told to make a crossing that would be refused.
-  claim if result is some(step) {
-    fits(step.crossing, cable.bridge)
-      and crossings_in(cable.plan.with_item_at(step.joint, step.crossing)) <= cable.bridge.allowance
-  }
+  claim if result is some(way) { has_room_for(cable, way.next) }
 
   plans = goals(cable.bridge, aim)
   goal = try plans.min_by(plan => (steps_between(cable.plan, plan).size, count_crossings(plan)))
-  steps_between(cable.plan, goal).min_by(step => (step.crossing is not none, step.joint))
+  steps = steps_between(cable.plan, goal)
+  next = try steps.min_by(step => (step.crossing is not none, step.joint))
+  Way { changes: steps.size, staying: count_staying(cable.plan, goal), next }
+}
+
+fn count_staying(present: [Crossing?], goal: [Crossing?]) -> Int {
+  claim result == crossings_shared(present, goal)
+
+  var count = 0
+  for joint, crossing in goal {
+    if crossing is not none and present[joint] == crossing { count += 1 }
+  }
+
+  count
 }
 
 fn goals(bridge: Bridge, aim: Aim) -> List<Plan> {

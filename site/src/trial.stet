@@ -1,12 +1,20 @@
 // A cable, how the procession has fared on it, and any hint that has been given for it.
 import ./cable { Cable }
 import ./route { Plan }
-import ./solver { Aim, Step, leads_nearer, needs_hint }
+import ./solver { Aim, Way, has_room_for, leads_nearer, needs_hint }
 import ./survey { Verdict, is_first_weak, is_sound }
 
 pub type Stage = waiting | walking | finished
 
-pub data Hint { aim: Aim, step: Step }
+// How much of the way a hint gives away.
+pub type Degree = how_far | place | move
+
+table further(degree: Degree) -> Degree {
+  :how_far        => :place
+  :place or :move => :move
+}
+
+pub data Hint { aim: Aim, way: Way, degree: Degree }
 
 // Only this file can change a trial, so no handler can pair a cable with another's verdict or hint.
 pub type Trial {
@@ -19,8 +27,9 @@ pub type Trial {
   claim if @verdict is :fails_at(section) { is_first_weak(@cable.bridge, @cable.plan, section) }
   // Nobody is told to change a cable that meets the aim, or sent the long way round.
   claim if @hint is some(hint) {
-    needs_hint(@cable, hint.aim) and leads_nearer(@cable, hint.aim, hint.step)
+    needs_hint(@cable, hint.aim) and leads_nearer(@cable, hint.aim, hint.way)
   }
+  claim if @hint is some(hint) { has_room_for(@cable, hint.way.next) }
   claim if @stage == :walking { @hint is none }
   // Another cable takes a new trial, so any change calls the procession back.
   claim every method { identical(@cable, old @cable) }
@@ -31,13 +40,35 @@ pub fn Trial.new(cable: Cable) -> Trial {
   Trial { cable, verdict: cable.verdict(), stage: :waiting }
 }
 
-pub fn Trial.give_hint(edit self, aim: Aim) {
+// Each ask goes one degree further along the same way.
+pub fn Trial.ask(edit self, aim: Aim) {
   claim (@hint is not none) == (@stage != :walking and needs_hint(@cable, aim))
-  claim if @hint is some(hint) { hint.aim == aim }
+  claim if @hint is some(hint) {
+    hint.aim == aim
+      and if old @hint is some(earlier) and earlier.aim == aim {
+        hint.way == earlier.way
+          and Int(hint.degree) == min(Int(earlier.degree) + 1, Int(Degree.move))
+      } else {
+        hint.degree == :how_far
+      }
+  }
+
+  claim @stage == old @stage
+
+  if @hint is some(earlier) and earlier.aim == aim {
+    @hint = Hint { ..earlier, degree: further(earlier.degree) }
+  } else {
+    @give_hint(aim, :how_far)
+  }
+}
+
+pub fn Trial.give_hint(edit self, aim: Aim, degree: Degree) {
+  claim (@hint is not none) == (@stage != :walking and needs_hint(@cable, aim))
+  claim if @hint is some(hint) { hint.aim == aim and hint.degree == degree }
   claim @stage == old @stage
 
   if @stage == :walking { return }
-  @hint = solver.hint(@cable, aim).map(step => Hint { aim, step })
+  @hint = solver.find_way(@cable, aim).map(way => Hint { aim, way, degree })
 }
 
 pub fn Trial.drop_hint(edit self) {

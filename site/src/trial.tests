@@ -1,8 +1,77 @@
 // Hints, as the page gives them.
-import test_tabs { css, wait }
-import ./reading { follow_hints, medals, message, open_bridge, put, send_and_skip, tags }
+import test_tabs { css, role, wait }
+import ./reading {
+  ask, follow_hints, lit_knots, medals, message, open_bridge, put, send_and_skip, tags,
+}
 
 with test_tabs
+
+test "hints go from how far, to where, to the move, which stays up between its two presses" {
+  tab = open_bridge("7")
+  put(tab, "blue", "gold", 2)
+  expect ask(tab) == "Hint: it takes 3 changes, and 0 of 1 crossing can stay."
+  expect lit_knots(tab) == 0
+  expect ask(tab) == "Hint: the next change is at the joint after section 2."
+  expect lit_knots(tab) == 2 and tab.count(css("#knot-1-0 .beacon, #knot-1-1 .beacon")) == 2
+
+  move = "Hint: put gold over blue after section 2."
+  for _ in 0..2 { expect ask(tab) == move and lit_knots(tab) == 1 }
+  tab.click(css(".beacon"))
+  expect tags(tab).is_empty() and message(tab) == move
+  tab.click(css(".beacon"))
+  expect tab.is_visible("Crossed gold over blue after section 2")
+  expect not message(tab).starts_with("Hint") and lit_knots(tab) == 0
+  expect ask(tab) == "Hint: it takes 2 changes, and 1 of 1 crossing can stay."
+}
+
+test "a press at the next change's joint doesn't turn a lesser hint into the move" {
+  tab = open_bridge("3")
+  _ = ask(tab, times: each(1, 2))
+  tab.click("Cross red and gold after section 3")
+  expect message(tab) == "The red cord doesn't reach the far side." and lit_knots(tab) == 0
+}
+
+test "after a refusal, a walk, a reload, or a change that's undone, hints begin again" {
+  tab = open_bridge("4")
+  _ = ask(tab, times: each(2, 3))
+  match each("refusal", "walk", "reload", "undo") {
+    "refusal" => tab.click("Cross red and gold after section 1")
+    "walk" => send_and_skip(tab)
+    "reload" => tab.reload()
+    else => {
+      tab.click(css(".tag", text: "5–6"))
+      tab.click("Undo")
+    }
+  }
+
+  expect not message(tab).starts_with("Hint") and lit_knots(tab) == 0
+  expect ask(tab) == "Hint: it takes 1 change, and 2 of 3 crossings can stay."
+}
+
+test "a double click, a held H or a held Enter goes one degree only" {
+  tab = open_bridge("4")
+  tab.focus(role(:button, "Hint"))
+  if each(none, some("h"), some("enter"), some("space")) is some(key) {
+    tab.key_down(key)
+    for _ in 0..3 { tab.key_repeat(key) }
+    tab.key_up(key)
+  } else {
+    tab.double_click(role(:button, "Hint"))
+  }
+
+  expect message(tab) == "Hint: it takes 1 change, and 2 of 3 crossings can stay."
+  tab.press("enter")
+  expect message(tab) == "Hint: the next change is at the joint after section 2."
+}
+
+test "the same cable is farther from gold than from a pass" {
+  tab = open_bridge("8")
+  expect ask(tab) == "Hint: it takes 3 changes, and 2 of 4 crossings can stay."
+  follow_hints(tab)
+  send_and_skip(tab)
+  tab.click("Start over")
+  expect ask(tab) == "Hint for gold: it takes 4 changes, and 1 of 4 crossings can stay."
+}
 
 test "once a bridge has a medal, hints lead to gold, even from a cable that passes" {
   tab = open_bridge("6")
@@ -15,14 +84,17 @@ test "once a bridge has a medal, hints lead to gold, even from a cable that pass
   tab.click("Skip the walk")
   expect message(tab) == "Everyone is across, on 3 crossings! It can be done with 2."
 
-  tab.click("Hint")
-  expect message(tab) == "Hint for gold: remove the crossing after section 3."
+  expect ask(tab) == "Hint for gold: it takes 3 changes, and 1 of 3 crossings can stay."
+  expect ask(tab) == "Hint for gold: the next change is at the joint after section 3."
+  expect lit_knots(tab) == 3
+  expect ask(tab) == "Hint for gold: remove the crossing after section 3."
   tab.click("Remove green over gold after section 3")
   expect tab.count(css(".weak")) > 0
-  tab.click("Hint")
-  expect message(tab) == "Hint for gold: remove the crossing after section 4."
+  expect ask(tab) == "Hint for gold: it takes 2 changes, and 1 of 2 crossings can stay."
+  expect ask(tab, times: 2) == "Hint for gold: remove the crossing after section 4."
   tab.click(css(".tag", text: "4–5"))
 
+  expect ask(tab) == "Hint for gold: it takes 1 change, and 1 of 1 crossing can stay."
   follow_hints(tab)
   expect tags(tab).size == 2 and tab.is_disabled("Hint")
   send_and_skip(tab)
@@ -34,7 +106,7 @@ test "Hint and its key are off during the walk" {
   tab.click("Send the procession")
   tab.press("h")
   tab.press("h")
-  expect message(tab) == "The procession sets out…" and tab.count(css(".beacon")) == 0
+  expect message(tab) == "The procession sets out…" and lit_knots(tab) == 0
   expect tab.is_disabled("Hint")
   wait(10s)
   expect message(tab) == "The llama stops at section 4: it bears 11 and needs 15."
@@ -46,6 +118,5 @@ test "a hint goes when a medal from another tab changes the aim" {
   tab.click("Hint")
   tab.store(:local, "grass-cable", `{"bests":{"3":2}}`)
   expect message(tab) == "1 section is too weak."
-  tab.click("Hint")
-  expect message(tab) == "Hint for gold: put gold over red after section 3."
+  expect ask(tab) == "Hint for gold: it takes 1 change."
 }

@@ -1,7 +1,7 @@
 // What the page says about a cable. People count sections from 1.
 import ./cable { Cable }
 import ./route { Crossing }
-import ./solver { Step }
+import ./solver { Step, Way }
 import ./trial { Hint }
 
 // Cords are told apart by their dyes, which come in this order.
@@ -85,7 +85,18 @@ pub fn praise(crossings: Int, fewest: Int) -> Text {
 
 pub fn advice(cable: Cable, hint: Hint) -> Text {
   heading = if hint.aim == :gold { "Hint for gold" } else { "Hint" }
-  "{heading}: {move_name(cable, hint.step)}."
+  match hint.degree {
+    :how_far => "{heading}: {how_far(cable, hint.way)}."
+    :place => "{heading}: the next change is at the joint {joint_name(hint.way.next.joint)}."
+    :move => "{heading}: {move_name(cable, hint.way.next)}."
+  }
+}
+
+fn how_far(cable: Cable, way: Way) -> Text {
+  changes = "it takes {way.changes.with_noun("change", "changes")}"
+  made = cable.crossing_count()
+  if made == 0 { return changes }
+  "{changes}, and {way.staying} of {made.with_noun("crossing", "crossings")} can stay"
 }
 
 fn move_name(cable: Cable, step: Step) -> Text {
