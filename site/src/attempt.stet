@@ -24,6 +24,7 @@ pub helper attempt(level: Level, on.set_out) {
   var pointed_at: Size? = none
 
   pub live fewest = level.fewest
+  pub live tassel = saved.record.tassel(level)
   pub live cable = @trial.cable
   pub live verdict = @trial.verdict
   pub live stage = @trial.stage
@@ -55,7 +56,10 @@ pub helper attempt(level: Level, on.set_out) {
     earlier = @hint
     change_to(changed)
     Hint { degree: :move, way, .. } = earlier else return
-    if way.next.joint == joint and way.next.crossing != crossing { @trial.give_hint(@aim, :move) }
+    if way.next.joint != joint or way.next.crossing == crossing { return }
+    var hinted = copy @trial
+    hinted.give_hint(@aim, :move)
+    show_hint(hinted)
   }
 
   pub fn start_over() { change_to(level.start) }
@@ -71,8 +75,17 @@ pub helper attempt(level: Level, on.set_out) {
   }
 
   pub fn give_hint() {
-    @trial.ask(@aim)
-    if @hint is not none { @was_refused = false }
+    var hinted = copy @trial
+    hinted.ask(@aim)
+    show_hint(hinted)
+  }
+
+  // No hint is shown until the record has taken note of it.
+  fn show_hint(hinted: Trial) {
+    if hinted.hint is some(hint) and saved.note_hint(level, hinted.cable, hint) {
+      @trial = hinted
+      @was_refused = false
+    }
   }
 
   fn change_to(changed: Cable) {

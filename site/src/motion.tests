@@ -30,7 +30,8 @@ test "with reduced motion, the procession is at the flag or across as soon as it
 
   tab.click("Cross red and gold after section 1")
   tab.click("Send the procession")
-  expect message(tab) == "Everyone is across, on 1 crossing! Nobody could use fewer."
+  expect message(tab)
+    == "Everyone is across, on 1 crossing! Nobody could use fewer. The tassel is yours."
   expect tab.attribute(leader, "transform") == "translate(1376 206)"
   expect medals(tab) == ([], ["1"])
 }

@@ -15,11 +15,13 @@ pub view Status(game: attempt) {
         "This bridge allows {game.cable.bridge.allowance} crossings. Remove one first."
       </span>
     } else if game.hint is some(hint) {
-      <span class="advice">"{words.advice(game.cable, hint)}"</span>
+      <span class="advice">"{words.advice(game.cable, hint, game.tassel)}"</span>
     } else if game.marked is some(section) {
       <span class="alarm">"{words.refusal(game.cable, section)}"</span>
     } else if game.has_crossed {
-      <span class="glad">"{words.praise(game.cable.crossing_count(), game.fewest)}"</span>
+      <span class="glad">
+        "{words.praise(game.cable.crossing_count(), game.fewest, game.tassel)}"
+      </span>
     } else if game.stage == :walking {
       "The procession sets out…"
     } else {

@@ -20,7 +20,8 @@ test "the procession crosses a sound bridge, and is praised only once it's over"
   expect 520.0 < member_x(tab, "first-child") < 1080.0
 
   wait(4s)
-  expect message(tab) == "Everyone is across, on 1 crossing! Nobody could use fewer."
+  expect message(tab)
+    == "Everyone is across, on 1 crossing! Nobody could use fewer. The tassel is yours."
   expect member_x(tab, "last-child") > 1080.0
   expect tab.count(css(".pennant")) == 20 and tab.count(css(".flag")) == 0
 }

@@ -25,6 +25,8 @@ pub fn send_and_skip(tab: BrowserTab) {
   tab.click("Skip the walk")
 }
 
+pub const warning = " Asking again gives up the tassel."
+
 // Asks for a hint this many times, and returns what the last one says.
 pub fn ask(tab: BrowserTab, times: Int = 1) -> Text {
   for _ in 0..times { tab.click("Hint") }

@@ -5,21 +5,35 @@ import ./levels { Level }
 import ./route { Plan }
 import ./solver { Aim, crossings_in, is_fewest }
 import ./survey { is_sound }
+import ./trial { Hint }
 
-// Both are by the level's id. A best is the fewest crossings that have carried the procession.
-pub type Record { drafts: Map<Text, Plan> = Map(), bests: Map<Text, Int> = Map() }
+// A bridge with neither of these still has its tassel to be earned.
+pub type Tassel = earned | given_up
+pub Tassel is Json
+
+// Each is by the level's id. A best is the fewest crossings that have carried the procession.
+pub type Record {
+  drafts: Map<Text, Plan> = Map(),
+  bests: Map<Text, Int> = Map(),
+  tassels: Map<Text, Tassel> = Map(),
+}
   // No best is ever lost or made worse, and only a trial changes one.
   claim every method {
     every id, best in old @bests { @bests.get(id) is some(now) and now <= best }
   }
   claim every method except [note_trial] { identical(@bests, old @bests) }
+  // No tassel is ever lost, and one that's given up never comes back.
+  claim every method {
+    every id, tassel in old @tassels { @tassels.get(id) == tassel }
+  }
+  claim every method except [note_trial, note_hint] { identical(@tassels, old @tassels) }
 
 pub Record is Json
 
 pub type Medal = unbuilt | built | finest
 
 pub fn Record.new() -> Record {
-  claim result.drafts.is_empty() and result.bests.is_empty()
+  claim result.drafts.is_empty() and result.bests.is_empty() and result.tassels.is_empty()
 
   Record {}
 }
@@ -29,7 +43,11 @@ pub fn Record.new() -> Record {
 pub fn Record.read(text: Str) -> Record? {
   if json.try_decode<Record>(text) is some(whole) { return whole }
   tables = try json.try_decode<Map<Text, RawJson>>(text)
-  Record { drafts: sound_entries(tables.get("drafts")), bests: sound_entries(tables.get("bests")) }
+  Record {
+    drafts: sound_entries(tables.get("drafts")),
+    bests: sound_entries(tables.get("bests")),
+    tassels: sound_entries(tables.get("tassels")),
+  }
 }
 
 fn sound_entries<T: Json + Owned>(saved: RawJson?) -> Map<Text, T> {
@@ -82,9 +100,43 @@ pub fn Record.note_trial(edit self, level: Level, cable: Cable) {
   claim (@medal(level) == :finest)
     == ((old self).medal(level) == :finest or (passes and is_fewest(cable.bridge, used)))
 
+  // It takes a gold cable to earn the tassel, and not just a gold that was won before.
+  spec earns = passes and is_fewest(cable.bridge, used) and (old self).tassel(level) is none
+  claim @tassel(level) == if earns { some(Tassel.earned) } else { (old self).tassel(level) }
+  claim every id: Text { id == level.id or @tassels.get(id) == (old @tassels).get(id) }
+
   if cable.verdict() != :passes { return }
   count = cable.crossing_count()
   @bests[level.id] = min(count, @bests.get(level.id) else count)
+  if count == level.fewest and @tassel(level) is none { @tassels[level.id] = :earned }
+}
+
+// Notes a hint that's about to be shown for the cable that the player sees. Returns false if the
+// bridge has another draft or aim by now, since the hint would cost its tassel and not stay up.
+pub fn Record.note_hint(edit self, level: Level, seen: Cable, hint: Hint) -> Bool {
+  spec earlier = (old self).draft_for(level)
+  claim result == ((earlier is none or earlier == seen) and hint.aim == (old self).aim(level))
+  claim identical(@drafts, old @drafts)
+  claim every id: Text { id == level.id or @tassels.get(id) == (old @tassels).get(id) }
+
+  // Once a place or a move may be shown, there's no tassel left to earn, and this didn't earn it.
+  claim if result and hint.degree != :how_far {
+    @tassel(level) == ((old self).tassel(level) else Tassel.given_up)
+  }
+
+  // Nobody pays for a first degree, or for a hint that they aren't shown.
+  claim if not result or hint.degree == :how_far { identical(self, old self) }
+
+  if @draft_for(level) is some(draft) and draft != seen { return false }
+  if hint.aim != @aim(level) { return false }
+  if hint.degree != :how_far and @tassel(level) is none { @tassels[level.id] = :given_up }
+  true
+}
+
+pub fn Record.tassel(self, level: Level) -> Tassel? {
+  claim result == @tassels.get(level.id)
+
+  @tassels.get(level.id)
 }
 
 pub fn Record.medal(self, level: Level) -> Medal {

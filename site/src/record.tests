@@ -11,6 +11,21 @@ test "a damaged draft or best is left out, and the entries around it are kept" {
   expect record.bests.keys() == ["1", "2"] and record.bests.values() == [1, 2]
 }
 
+test "a damaged tassel is left out, and every other entry is kept" {
+  damage = each("7", "null", "true", `"torn"`, `["earned"]`, `{}`)
+  text = `{"drafts":{"9":[]},"bests":{"3":1},"tassels":{"1":"earned","3":?,"2":"given_up"}}`
+  record = Record.read(text.replace("?", damage)) else panic("nothing was read")
+  expect record.tassels.keys() == ["1", "2"] and record.tassels.values() == [:earned, :given_up]
+  expect record.drafts.keys() == ["9"] and record.bests.keys() == ["3"]
+}
+
+test "damage to one table costs the others nothing" {
+  record = Record.read(`{"bests":7,"tassels":{"1":"earned"}}`) else panic("nothing was read")
+  expect record.tassel(levels.journey[0]) == some(:earned)
+  other = Record.read(`{"bests":{"1":1},"tassels":7}`) else panic("nothing was read")
+  expect other.medal(levels.journey[0]) == :finest and other.tassels.is_empty()
+}
+
 test "the bests are kept if the drafts aren't even a table" {
   record = Record.read(`{"drafts":7,"bests":{"1":1}}`) else panic("nothing was read")
   expect record.drafts.is_empty() and record.medal(levels.journey[0]) == :finest

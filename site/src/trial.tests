@@ -1,7 +1,7 @@
 // Hints, as the page gives them.
 import test_tabs { css, role, wait }
 import ./reading {
-  ask, follow_hints, lit_knots, medals, message, open_bridge, put, send_and_skip, tags,
+  ask, follow_hints, lit_knots, medals, message, open_bridge, put, send_and_skip, tags, warning,
 }
 
 with test_tabs
@@ -9,7 +9,7 @@ with test_tabs
 test "hints go from how far, to where, to the move, which stays up between its two presses" {
   tab = open_bridge("7")
   put(tab, "blue", "gold", 2)
-  expect ask(tab) == "Hint: it takes 3 changes, and 0 of 1 crossing can stay."
+  expect ask(tab) == "Hint: it takes 3 changes, and 0 of 1 crossing can stay.{warning}"
   expect lit_knots(tab) == 0
   expect ask(tab) == "Hint: the next change is at the joint after section 2."
   expect lit_knots(tab) == 2 and tab.count(css("#knot-1-0 .beacon, #knot-1-1 .beacon")) == 2
@@ -59,14 +59,14 @@ test "a double click, a held H or a held Enter goes one degree only" {
     tab.double_click(role(:button, "Hint"))
   }
 
-  expect message(tab) == "Hint: it takes 1 change, and 2 of 3 crossings can stay."
+  expect message(tab) == "Hint: it takes 1 change, and 2 of 3 crossings can stay.{warning}"
   tab.press("enter")
   expect message(tab) == "Hint: the next change is at the joint after section 2."
 }
 
 test "the same cable is farther from gold than from a pass" {
   tab = open_bridge("8")
-  expect ask(tab) == "Hint: it takes 3 changes, and 2 of 4 crossings can stay."
+  expect ask(tab) == "Hint: it takes 3 changes, and 2 of 4 crossings can stay.{warning}"
   follow_hints(tab)
   send_and_skip(tab)
   tab.click("Start over")
@@ -84,7 +84,7 @@ test "once a bridge has a medal, hints lead to gold, even from a cable that pass
   tab.click("Skip the walk")
   expect message(tab) == "Everyone is across, on 3 crossings! It can be done with 2."
 
-  expect ask(tab) == "Hint for gold: it takes 3 changes, and 1 of 3 crossings can stay."
+  expect ask(tab) == "Hint for gold: it takes 3 changes, and 1 of 3 crossings can stay.{warning}"
   expect ask(tab) == "Hint for gold: the next change is at the joint after section 3."
   expect lit_knots(tab) == 3
   expect ask(tab) == "Hint for gold: remove the crossing after section 3."
@@ -98,7 +98,7 @@ test "once a bridge has a medal, hints lead to gold, even from a cable that pass
   follow_hints(tab)
   expect tags(tab).size == 2 and tab.is_disabled("Hint")
   send_and_skip(tab)
-  expect medals(tab) == ([], ["6"])
+  expect medals(tab) == ([], ["6"]) and message(tab).ends_with("Nobody could use fewer.")
 }
 
 test "Hint and its key are off during the walk" {
@@ -110,7 +110,7 @@ test "Hint and its key are off during the walk" {
   expect tab.is_disabled("Hint")
   wait(10s)
   expect message(tab) == "The llama stops at section 4: it bears 11 and needs 15."
-  expect tab.is_enabled("Hint")
+  expect ask(tab) == "Hint: it takes 1 change.{warning}"
 }
 
 test "a hint goes when a medal from another tab changes the aim" {
@@ -118,5 +118,5 @@ test "a hint goes when a medal from another tab changes the aim" {
   tab.click("Hint")
   tab.store(:local, "grass-cable", `{"bests":{"3":2}}`)
   expect message(tab) == "1 section is too weak."
-  expect ask(tab) == "Hint for gold: it takes 1 change."
+  expect ask(tab) == "Hint for gold: it takes 1 change.{warning}"
 }

@@ -1,5 +1,6 @@
 // What the page says about a cable. People count sections from 1.
 import ./cable { Cable }
+import ./record { Tassel }
 import ./route { Crossing }
 import ./solver { Step, Way }
 import ./trial { Hint }
@@ -73,20 +74,23 @@ pub fn refusal(cable: Cable, at: Size) -> Text {
   "The llama stops at section {at + 1}: {reason}."
 }
 
-pub fn praise(crossings: Int, fewest: Int) -> Text {
-  verdict = if crossings == fewest {
-    "Nobody could use fewer."
-  } else {
+pub fn praise(crossings: Int, fewest: Int, tassel: Tassel?) -> Text {
+  verdict = if crossings != fewest {
     "It can be done with {fewest}."
+  } else if tassel == some(:earned) {
+    "Nobody could use fewer. The tassel is yours."
+  } else {
+    "Nobody could use fewer."
   }
 
   "Everyone is across, on {crossings.with_noun("crossing", "crossings")}! {verdict}"
 }
 
-pub fn advice(cable: Cable, hint: Hint) -> Text {
+pub fn advice(cable: Cable, hint: Hint, tassel: Tassel?) -> Text {
   heading = if hint.aim == :gold { "Hint for gold" } else { "Hint" }
+  warning = if tassel is none { " Asking again gives up the tassel." } else { "" }
   match hint.degree {
-    :how_far => "{heading}: {how_far(cable, hint.way)}."
+    :how_far => "{heading}: {how_far(cable, hint.way)}.{warning}"
     :place => "{heading}: the next change is at the joint {joint_name(hint.way.next.joint)}."
     :move => "{heading}: {move_name(cable, hint.way.next)}."
   }

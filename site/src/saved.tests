@@ -1,0 +1,67 @@
+// Tassels, as they're earned, given up and kept.
+import test_tabs { BrowserTab, css }
+import ./reading { ask, lit_knots, medals, message, open_bridge, put, send_and_skip, tags, warning }
+
+with test_tabs
+
+// Wins bridge 4's gold from its start, and returns whether the praise mentions the tassel.
+fn win_fourth(tab: BrowserTab) -> Bool {
+  tab.click("Remove red over gold after section 2")
+  send_and_skip(tab)
+  expect medals(tab) == ([], ["4"])
+  message(tab) == "Everyone is across, on 2 crossings! Nobody could use fewer. The tassel is yours."
+}
+
+test "a place that's shown in one tab costs the tassel in another" {
+  (tab, other) = (open_bridge("4"), open_bridge("4"))
+  expect ask(other).ends_with(warning)
+  expect ask(tab, times: 2) == "Hint: the next change is at the joint after section 2."
+  expect message(other) == "Hint: it takes 1 change, and 2 of 3 crossings can stay."
+  expect not win_fourth(other)
+}
+
+test "a double click on Hint costs nothing, and nor does a move on another bridge" {
+  (tab, other) = (open_bridge("4"), open_bridge("4"))
+  tab.double_click("Hint")
+  expect message(tab) == "Hint: it takes 1 change, and 2 of 3 crossings can stay.{warning}"
+  _ = ask(open_bridge("3"), times: 3)
+  expect win_fourth(other)
+}
+
+test "Undo, Start over and a reload don't bring the chance back" {
+  tab = open_bridge("4")
+  tab.click(css(".tag", text: "5–6"))
+  _ = ask(tab, times: 2)
+  tab.click(each("Undo", "Start over"))
+  if each(false, true) { tab.reload() }
+  expect not win_fourth(tab)
+}
+
+test "a tab that hasn't heard that the tassel was given up can't earn it" {
+  tab = open_bridge("4")
+  tab.click("Remove red over gold after section 2")
+  tab.store(:local, "grass-cable", `{"tassels":{"4":"given_up"}}`, is_heard: false)
+  send_and_skip(tab)
+  expect medals(tab) == ([], ["4"]) and message(tab).ends_with("Nobody could use fewer.")
+}
+
+test "a tab that missed a new cable or medal shows no place for the old, and keeps the chance" {
+  tab = open_bridge("3")
+  _ = ask(tab)
+  elsewhere =
+    each(`{"drafts":{"3":[{"upper":0,"under":1},null,null,null,null]}}`, `{"bests":{"3":2}}`)
+  tab.store(:local, "grass-cable", elsewhere, is_heard: false)
+  expect not ask(tab).starts_with("Hint") and lit_knots(tab) == 0
+  expect ask(tab).ends_with(warning)
+}
+
+test "with the storage full, a place is still shown, and its cost is saved once there's room" {
+  tab = open_bridge("4")
+  tab.set_storage_full(true)
+  expect ask(tab, times: 2) == "Hint: the next change is at the joint after section 2."
+  tab.set_storage_full(false)
+  expect not win_fourth(tab)
+  tab.reload()
+  send_and_skip(tab)
+  expect message(tab).ends_with("Nobody could use fewer.")
+}
