@@ -51,7 +51,15 @@ view Rules() {
     </li>
     <li>
       <b>"Then send the procession. "</b>
-      "It stops at the first weak section. Get it across with the fewest crossings, and that bridge's number turns solid gold."
+      "It stops at the first weak section. Get it across with the fewest crossings, and that bridge's number turns solid gold. The medal is beside its title too: a check in a ring for a pass, and a star for gold."
+    </li>
+    <li>
+      <b>"Hints come in three degrees. "</b>
+      "The first says how many changes it takes, and how many of your crossings can stay. Ask again to see where the next change is, and a third time for the move. They lead to the nearest cable that passes, or once the bridge has a medal, to the nearest gold."
+    </li>
+    <li>
+      <b>"Work out a gold for yourself, and it earns a tassel. "</b>
+      "That hangs from the bridge's number and beside its title, and is yours to keep. First hints are free, but being shown a place or a move before you've earned it gives up that bridge's tassel for good, even if you start over. Hints never affect the medal."
     </li>
   </ul>
 }

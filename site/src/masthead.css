@@ -18,6 +18,7 @@ nav {
 }
 
 .stop {
+  position: relative;
   display: grid;
   flex: none;
   place-content: center;
@@ -37,6 +38,9 @@ nav {
 .finest { border-color: var(--straw); background: var(--straw); color: #261b17 }
 .stop[aria-current] { box-shadow: 0 0 0 2px var(--cloth), 0 0 0 4px var(--paper) }
 .unbuilt[aria-current] { color: var(--paper) }
+
+/* It hangs over the edge of the picture, so that the bar keeps its height. */
+.hanging { --tassel-width: 0.75rem; position: absolute; top: 100%; left: 50%; z-index: 1; translate: -50% }
 
 @media (max-width: 1060px) {
   header { grid-template-columns: 1fr auto; padding-inline: 0.75rem }

@@ -1,5 +1,6 @@
 // The bar across the top, with a knot on a cord for each bridge of the journey.
 import ./help { Help }
+import ./honors { Tassel }
 import ./levels { Level }
 import ./record { Medal }
 import ./saved
@@ -19,7 +20,8 @@ pub view Masthead(current_id: Str) {
 
 view Stop(level: Level, is_current: Bool) {
   live medal = saved.record.medal(level)
-  live name = "{level.title}{remark(@medal)}"
+  live has_tassel = saved.record.tassel(level) == some(:earned)
+  live name = "{level.title}{remark(@medal)}" + (if @has_tassel { ", with a tassel" } else { "" })
 
   <a
     class="stop {@medal.name}"
@@ -29,6 +31,7 @@ view Stop(level: Level, is_current: Bool) {
     data-tip={@name}
   >
     {level.id}
+    if @has_tassel { <span class="hanging"><Tassel/></span> }
   </a>
 }
 

@@ -33,7 +33,7 @@ test "leaving in the middle of a walk keeps the pass, and the page reopens at th
   tab.click("Send the procession")
   tab.click("5. Market Road")
   expect message(tab) == "2 sections are too weak."
-  expect tab.is_visible("1. The First Twist, built with the fewest crossings")
+  expect tab.is_visible("1. The First Twist, built with the fewest crossings, with a tassel")
   expect open_tab("/").is_visible("The Outer Lanes")
 }
 

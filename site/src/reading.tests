@@ -20,6 +20,19 @@ pub fn medals(tab: BrowserTab) -> (List<Text>, List<Text>) {
   (tab.texts(css(".stop.built")), tab.texts(css(".stop.finest")))
 }
 
+// The bridges of the journey that have a tassel hanging from them.
+pub fn tassels(tab: BrowserTab) -> List<Text> { tab.texts(css(".stop:has(.tassel)")) }
+
+// What a screen reader finds beside the title, by its first words.
+pub fn honors(tab: BrowserTab) -> List<Text> {
+  var names = List<Text>()
+  for place in 1..=tab.count(css(".honors > *")) {
+    names.push(tab.name_of(css(".honors > :nth-child({place})")).cut(':').0)
+  }
+
+  names
+}
+
 pub fn send_and_skip(tab: BrowserTab) {
   tab.click("Send the procession")
   tab.click("Skip the walk")

@@ -1,15 +1,18 @@
 // Tassels, as they're earned, given up and kept.
 import test_tabs { BrowserTab, css }
-import ./reading { ask, lit_knots, medals, message, open_bridge, put, send_and_skip, tags, warning }
+import ./reading { ask, lit_knots, medals, message, open_bridge, send_and_skip, tassels, warning }
 
 with test_tabs
 
-// Wins bridge 4's gold from its start, and returns whether the praise mentions the tassel.
+// Wins bridge 4's gold from its start, and returns whether it has a tassel.
 fn win_fourth(tab: BrowserTab) -> Bool {
   tab.click("Remove red over gold after section 2")
   send_and_skip(tab)
   expect medals(tab) == ([], ["4"])
-  message(tab) == "Everyone is across, on 2 crossings! Nobody could use fewer. The tassel is yours."
+  has_tassel = tassels(tab) == ["4"]
+  mention = if has_tassel { " The tassel is yours." } else { "" }
+  expect message(tab) == "Everyone is across, on 2 crossings! Nobody could use fewer.{mention}"
+  has_tassel
 }
 
 test "a place that's shown in one tab costs the tassel in another" {

@@ -19,15 +19,18 @@ svg { position: absolute; bottom: 0; width: 100%; height: min(100%, max(25vw, 12
 
 hgroup {
   position: relative;
-  display: block;
+  display: grid;
+  grid-template-columns: 1fr auto 1fr;
+  gap: 0;
+  align-items: center;
   padding: 0.7rem 1rem 0;
   color: #fff;
   text-align: center;
   text-shadow: 0 1px 6px var(--zenith);
 }
 
-h2 { margin: 0; font: 700 1.7rem/1.2 var(--font-heading) }
-p { margin: 0.1rem 0 0; color: inherit; font-size: 1rem; text-wrap: balance }
+h2 { grid-column: 2; margin: 0 0.5rem 0 0; font: 700 1.7rem/1.2 var(--font-heading) }
+p { grid-column: 1 / -1; margin: 0.1rem 0 0; color: inherit; font-size: 1rem; text-wrap: balance }
 
 @media (max-width: 640px), (max-width: 900px) and (orientation: portrait) {
   .scene { flex: none; min-height: 0; padding-bottom: max(7.6rem, 24vw) }

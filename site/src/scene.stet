@@ -1,5 +1,6 @@
 // The picture of the gorge, with the level's name across its sky.
 import ./attempt { attempt }
+import ./honors { Honors }
 import ./levels { Level }
 import ./procession { Procession }
 import ./scenery
@@ -24,6 +25,7 @@ pub view Scene(level: Level, game: attempt) {
     </svg>
     <hgroup>
       <h2>{level.title}</h2>
+      <Honors level={level}/>
       <p>{level.story}</p>
     </hgroup>
   </section>

@@ -1,7 +1,8 @@
 // Hints, as the page gives them.
 import test_tabs { css, role, wait }
 import ./reading {
-  ask, follow_hints, lit_knots, medals, message, open_bridge, put, send_and_skip, tags, warning,
+  ask, follow_hints, honors, lit_knots, medals, message, open_bridge, put, send_and_skip, tags,
+  warning,
 }
 
 with test_tabs
@@ -99,6 +100,7 @@ test "once a bridge has a medal, hints lead to gold, even from a cable that pass
   expect tags(tab).size == 2 and tab.is_disabled("Hint")
   send_and_skip(tab)
   expect medals(tab) == ([], ["6"]) and message(tab).ends_with("Nobody could use fewer.")
+  expect honors(tab) == ["Gold"]
 }
 
 test "Hint and its key are off during the walk" {
