@@ -1,5 +1,5 @@
 import test_tabs { BoundingBox, BrowserTab, css }
-import ./reading { message, open_bridge, send_and_skip, working }
+import ./reading { ask, honors, message, open_bridge, send_and_skip, warning, working }
 
 with test_tabs
 
@@ -26,8 +26,15 @@ test "on a phone that's held sideways, the cable keeps its size and place as cro
 // Common screens, and the narrowest window of each arrangement in style.css.
 const windows: List<(Int, Int)> = [
   (320, 568), (640, 360), (641, 360), (667, 375), (844, 390), (768, 1024), (901, 400), (1024, 768),
-  (1061, 600), (1280, 720), (1920, 1080),
+  (1061, 600), (641, 900), (1280, 720), (1366, 640), (1920, 1080),
 ]
+
+fn is_inside(inner: BoundingBox, outer: BoundingBox) -> Bool {
+  outer.x <= inner.x
+    and inner.x + inner.width <= outer.x + outer.width
+    and outer.y <= inner.y
+    and inner.y + inner.height <= outer.y + outer.height
+}
 
 // Checks that the page can be played in each window, and returns where the first knot is in each.
 fn try_windows(tab: BrowserTab) -> List<BoundingBox> {
@@ -37,6 +44,8 @@ fn try_windows(tab: BrowserTab) -> List<BoundingBox> {
     knot = first_knot(tab)
     expect knot.width >= 24.0 and not tab.overflows_horizontally(css("html"))
     knots.push(knot)
+    words = tab.bounding_box(css(".message"))
+    expect is_inside(words, tab.bounding_box(css(".controls"))) and words.width >= 280.0
 
     // Where the cable runs down the page, the sum and the controls are meant to float over it.
     if tab.count(css(".bench.tall")) > 0 { continue }
@@ -76,4 +85,35 @@ test "in any window, no message, tag or button moves the knots, shrinks them or 
   send_and_skip(tab)
   expect tab.is_visible("Find a new gorge")
   expect try_windows(tab) == at_first
+
+  // The longest kind of hint comes beside that button.
+  expect ask(tab).starts_with("Hint for gold:") and message(tab).ends_with("can stay.{warning}")
+  expect try_windows(tab) == at_first
+}
+
+test "on a phone that's scrolled to the end, each hint is on the screen and moves nothing" {
+  (width, height) = each((320, 568), (390, 844), (521, 800), (768, 1024))
+  tab = open_bridge("12")
+  tab.store(:local, "grass-cable", `{"bests":{"12":5}}`)
+  tab.resize(width, height)
+  cross(tab, [(0, 4, 3), (1, 4, 3)])
+  tab.scroll_by(css("html"), 0.0, 5000.0)
+  before = tab.bounding_boxes(css("#knot-9-0 rect, .controls"))
+  screen = BoundingBox { x: 0.0, y: 0.0, width: F64(width), height: F64(height) }
+  for _ in 0..3 {
+    tab.press("h")
+    expect message(tab).starts_with("Hint for gold:")
+    expect is_inside(tab.bounding_box(css(".advice")), screen)
+    expect tab.bounding_boxes(css("#knot-9-0 rect, .controls")) == before
+  }
+}
+
+test "a medal and a tassel beside the longest title don't move the knots" {
+  tab = open_bridge("4")
+  tab.resize(each(320, 330, 360), 640)
+  before = first_knot(tab)
+  tab.click("Remove red over gold after section 2")
+  send_and_skip(tab)
+  expect honors(tab) == ["Gold", "Tassel"] and first_knot(tab) == before
+  expect not tab.overflows_horizontally(css("html"))
 }

@@ -18,10 +18,18 @@
 .working { margin: 0; color: var(--faded); font-size: 1rem; text-wrap: balance }
 .working b { padding: 0.05em 0.35em; border-radius: 0.35em; background: var(--dye); color: #1d1411 }
 
+/* Beside all the buttons, a hint can take three lines, which have to fit in the bar. */
+@media (min-width: 901px) and (max-width: 1200px) {
+  .advice { display: block; font-size: 0.95rem }
+}
+
 /* With room for two lines, a long message doesn't move the buttons below it. */
-@media (min-width: 641px) and (max-width: 900px) and (orientation: landscape) {
+@media (max-width: 900px) {
   .message { flex-basis: 100%; align-content: center; min-height: 2.4em }
   .tools { margin-inline-end: auto }
+}
+
+@media (min-width: 641px) and (max-width: 900px) and (orientation: landscape) {
   .crossings { flex-wrap: nowrap }
   .tag { flex: none }
 }
@@ -44,7 +52,12 @@
 }
 
 @media (max-width: 640px) {
-  .message { flex-basis: 100%; font-size: 1rem }
+  .message { font-size: 1rem }
   .send, .onward { flex: 1; min-width: 0; white-space: nowrap }
   .send:has(+ .onward) { display: none }
+}
+
+/* A hint takes three lines here. If the bar shrank after it, a page that's scrolled to its end would move. */
+@media (max-width: 520px) {
+  .message { min-height: 3.6em; font-size: 0.95rem }
 }
