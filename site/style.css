@@ -47,6 +47,11 @@ body { background: var(--cloth) }
 .bench-frame { display: flex; flex: 0 1 auto; min-height: 0; max-height: max(49dvh, 19rem); padding: 0 1.25rem }
 .lost { display: grid; flex: 1; gap: 1.5rem; place-content: center; justify-items: center }
 
+/* In a short window the cable's numbers need the height more than this bar or the scene does. */
+@media (min-width: 1061px) and (max-height: 43rem) {
+  .details { height: 3rem }
+}
+
 /* The masthead and the details take two rows here, so a short window scrolls before the cable gets tiny. */
 @media (max-width: 1060px) {
   .page { min-height: 46rem }

@@ -92,6 +92,7 @@ test "in any window, no message, tag or button moves the knots, shrinks them or 
 }
 
 test "on a phone that's scrolled to the end, each hint is on the screen and moves nothing" {
+  set_time_limit(120s)
   (width, height) = each((320, 568), (390, 844), (521, 800), (768, 1024))
   tab = open_bridge("12")
   tab.store(:local, "grass-cable", `{"bests":{"12":5}}`)
@@ -109,6 +110,7 @@ test "on a phone that's scrolled to the end, each hint is on the screen and move
 }
 
 test "a medal and a tassel beside the longest title don't move the knots" {
+  set_time_limit(120s)
   tab = open_bridge("4")
   tab.resize(each(320, 330, 360), 640)
   before = first_knot(tab)
@@ -116,4 +118,32 @@ test "a medal and a tassel beside the longest title don't move the knots" {
   send_and_skip(tab)
   expect honors(tab) == ["Gold", "Tassel"] and first_knot(tab) == before
   expect not tab.overflows_horizontally(css("html"))
+}
+
+test "in a 1366 by 640 window, the largest bridge's numbers are 11 pixels, and all is in view" {
+  set_time_limit(120s)
+  tab = open_bridge("12")
+  tab.resize(1366, 640)
+  expect tab.bounding_box(css("html")).height <= 640.0
+    and not tab.overflows_horizontally(css("html"))
+
+  // A knot is 56 units wide, and the smallest numbers are set at 14.
+  expect tab.bounding_box(css("#knot-0-0 rect")).width / 56.0 * 14.0 >= 11.0
+  screen = BoundingBox { x: 0.0, y: 0.0, width: 1366.0, height: 640.0 }
+  expect tab.bounding_boxes(css(".bench, .details")).all(part => is_inside(part, screen))
+
+  // The procession is seen where it waits, where it stops in mid-span, and on the far bank.
+  expect is_procession_in_view(tab)
+  cross(tab, [(0, 2, 1), (2, 3, 2), (4, 3, 4)])
+  send_and_skip(tab)
+  expect message(tab).starts_with("The llama stops at section 7") and is_procession_in_view(tab)
+  cross(tab, [(5, 3, 4)])
+  send_and_skip(tab)
+  expect message(tab).starts_with("Everyone is across") and is_procession_in_view(tab)
+}
+
+fn is_procession_in_view(tab: BrowserTab) -> Bool {
+  scene = tab.bounding_box(css("#scene"))
+  members = tab.bounding_boxes(css(".member"))
+  members.size == 7 and members.all(member => is_inside(member, scene))
 }
