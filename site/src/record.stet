@@ -133,11 +133,7 @@ pub fn Record.note_hint(edit self, level: Level, seen: Cable, hint: Hint) -> Boo
   true
 }
 
-pub fn Record.tassel(self, level: Level) -> Tassel? {
-  claim result == @tassels.get(level.id)
-
-  @tassels.get(level.id)
-}
+pub fn Record.tassel(self, level: Level) -> Tassel? { @tassels.get(level.id) }
 
 pub fn Record.medal(self, level: Level) -> Medal {
   claim (result != :unbuilt) == @bests.has(level.id)

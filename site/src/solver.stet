@@ -182,7 +182,48 @@ pub fn find_way(cable: Cable, aim: Aim) -> Way? {
   goal = try plans.min_by(plan => (steps_between(cable.plan, plan).size, count_crossings(plan)))
   steps = steps_between(cable.plan, goal)
   next = try steps.min_by(step => (step.crossing is not none, step.joint))
+  prove next.crossing is none
+    or every joint, crossing in goal { crossing is not none or cable.plan[joint] is none }
+  proof if next.crossing is not none {
+    has_no_more_crossings(cable.plan.with_item_at(next.joint, next.crossing), goal)
+  }
+
   Way { changes: steps.size, staying: count_staying(cable.plan, goal), next }
+}
+
+// Following a way's step leaves exactly one change fewer, and the last step meets the aim.
+pub proof fn step_leaves_one_fewer(cable: Cable, aim: Aim, way: Way, after: Cable) {
+  require leads_nearer(cable, aim, way) and after.bridge == cable.bridge
+  require after.plan == cable.plan.with_item_at(way.next.joint, way.next.crossing)
+  claim every goal: Plan {
+    if is_nearest(after, aim, goal) { distance(after.plan, goal) == way.changes - 1 }
+  }
+
+  claim meets(after.bridge, aim, after.plan) == (way.changes == 1)
+
+  prove every plan: Plan {
+    if plan.size == cable.plan.size {
+      distance(after.plan, plan)
+        == distance(cable.plan, plan)
+          - Int(cable.plan[way.next.joint] != plan[way.next.joint])
+          + Int(way.next.crossing != plan[way.next.joint])
+    }
+  } by {
+    one_joint_counts_once(cable.plan, after.plan, way.next.joint, plan)
+  }
+
+  prove any goal: Plan {
+    meets(cable.bridge, aim, goal) and distance(after.plan, goal) == way.changes - 1
+  }
+
+  prove every plan: Plan {
+    if meets(cable.bridge, aim, plan) { distance(after.plan, plan) >= way.changes - 1 }
+  }
+
+  prove distance(after.plan, after.plan) == 0
+  prove every plan: Plan {
+    if plan.size == after.plan.size and distance(after.plan, plan) == 0 { plan == after.plan }
+  }
 }
 
 fn count_staying(present: [Crossing?], goal: [Crossing?]) -> Int {

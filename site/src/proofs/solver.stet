@@ -1,4 +1,4 @@
-// Why the search finds every answer, and nothing else.
+// Why the search finds every answer and nothing else, and why a hint can be followed.
 part of solver
 
 // `places` has each cord's place in the section that follows this start of a plan.
@@ -63,4 +63,35 @@ proof fn answers_are_not_weak(bridge: Bridge, start: [Crossing?]) {
   } by {
     section_is_alike(bridge, start, plan, start.size)
   }
+}
+
+// So once the removals are done, each step fits in the allowance, as the goal does.
+proof fn has_no_more_crossings(plan: [Crossing?], goal: [Crossing?]) {
+  require plan.size == goal.size
+  require every joint, crossing in goal { crossing is not none or plan[joint] is none }
+  claim crossings_in(plan) <= crossings_in(goal)
+
+  if plan.size > 0 {
+    has_no_more_crossings(plan[..plan.size - 1], goal[..goal.size - 1])
+  }
+}
+
+// A change at one joint alters the distance to any plan by just that joint's part in it.
+proof fn one_joint_counts_once(
+  before: [Crossing?],
+  after: [Crossing?],
+  at: Int,
+  plan: [Crossing?],
+) {
+  require before.size == plan.size and after.size == plan.size and 0 <= at < plan.size
+  require every joint in 0..plan.size { joint == at or before[joint] == after[joint] }
+  claim distance(after, plan) - Int(after[at] != plan[at])
+    == distance(before, plan) - Int(before[at] != plan[at])
+
+  count_differs_at(
+    range_list(0, plan.size),
+    at,
+    joint => after.get(joint) != plan.get(joint),
+    joint => before.get(joint) != plan.get(joint),
+  )
 }
