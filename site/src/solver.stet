@@ -182,6 +182,8 @@ pub fn find_way(cable: Cable, aim: Aim) -> Way? {
   goal = try plans.min_by(plan => (steps_between(cable.plan, plan).size, count_crossings(plan)))
   steps = steps_between(cable.plan, goal)
   next = try steps.min_by(step => (step.crossing is not none, step.joint))
+
+  // Unless the step is a removal, the goal has a crossing wherever the cable has one.
   prove next.crossing is none
     or every joint, crossing in goal { crossing is not none or cable.plan[joint] is none }
   proof if next.crossing is not none {
@@ -201,6 +203,7 @@ pub proof fn step_leaves_one_fewer(cable: Cable, aim: Aim, way: Way, after: Cabl
 
   claim meets(after.bridge, aim, after.plan) == (way.changes == 1)
 
+  // The step brings no plan more than one change nearer, and it does bring its own goal nearer.
   prove every plan: Plan {
     if plan.size == cable.plan.size {
       distance(after.plan, plan)
@@ -216,11 +219,6 @@ pub proof fn step_leaves_one_fewer(cable: Cable, aim: Aim, way: Way, after: Cabl
     meets(cable.bridge, aim, goal) and distance(after.plan, goal) == way.changes - 1
   }
 
-  prove every plan: Plan {
-    if meets(cable.bridge, aim, plan) { distance(after.plan, plan) >= way.changes - 1 }
-  }
-
-  prove distance(after.plan, after.plan) == 0
   prove every plan: Plan {
     if plan.size == after.plan.size and distance(after.plan, plan) == 0 { plan == after.plan }
   }
