@@ -45,13 +45,12 @@ pub view Tools(game: attempt) {
       disabled={game.is_untouched}
       on.click={game.start_over()}
     />
-    // A double click is one ask, and so is a held Enter, which would click again and again.
+    // The second half of a double click would give up the tassel before the warning was read.
     <Tool
       label="Hint"
       icon={icons.lightbulb}
       disabled={not game.can_hint}
       on.click={if event.click_count <= 1 { game.give_hint() }}
-      on.keydown={if event.key == "Enter" and event.repeat { event.prevent_default() }}
     />
   </div>
 }
