@@ -6,8 +6,8 @@ over the gorge. There are twelve bridges, and then wild gorges, each made from a
 address, so that a friend can try the same one.
 
 Press a **+** to cross two cords, again to put the other on top, and a third time to uncross them.
-Point at a section to see how its strength adds up. There are hints and undo, it can be played by
-keyboard or on a phone, and the browser keeps your crossings and your best results.
+Point at a section to see how its strength adds up. There are hints by degrees and undo, it can be
+played by keyboard or on a phone, and the browser keeps your crossings, medals and tassels.
 
 It's written in Stet, whose pages are experimental. It has only been tried in Chromium.
 
@@ -77,6 +77,8 @@ Tassels:
   for a gold cable mentions it. Every bridge shows its medal and tassel beside its title.
 - A record from before there were tassels has none, and counts as having had no hints.
 - What's saved is believed, without its cable. A crash may lose the last minute of saves.
+- With the storage full, hints are still given, and a tassel that's given up is saved once there's
+  room. If the tab is reloaded or closed before that, it's forgotten, like any other unsaved change.
 
 These must always hold:
 
@@ -116,27 +118,39 @@ the page draws, or which values it passes to these functions, so those are only 
 - Each of the twelve bridges, and each wild gorge, allows just one crossing more than its fewest
   (levels.stet). For a gorge that's checked each time that one is made: the generator draws again
   until the solver agrees.
-- Asking gives a hint just when the cable fails and some allowed cable passes. It's a step toward a
-  nearest one, and the allowance has room for it (solver.stet). Whatever a handler does, a hint
-  that's up is such a step for the cable as it is now, and that cable fails (trial.stet).
+- Asking gives a hint just when no walk is under way, the cable doesn't meet the aim, and some
+  allowed cable does. The aim is gold just when the bridge has a medal (trial.stet, record.stet).
+- Whatever a handler does, a hint that's up is true of the cable as it is now: its count of changes,
+  its count of crossings that stay and its move all come from one nearest goal, and the allowance
+  has room for the move. Making that move leaves exactly one change fewer, and the last one meets
+  the aim (trial.stet, solver.stet). Which goal wins a tie, and which change comes first, are only
+  tested.
+- A first ask gives the first degree. Each later one keeps the same counts and move, and goes one
+  degree further, up to the third (trial.stet).
 - Noting a pass leaves that bridge with the better of its old best and the cable's count, and
-  changes nothing else. A failure changes nothing, and saving a draft changes no best. A trial earns
-  a medal just when it passes, and gold just when it also has the fewest crossings (record.stet). A
-  best that's already in storage is believed, even if someone wrote it by hand.
+  changes no draft and no other bridge. A failure changes nothing, and saving a draft or noting a
+  hint changes no best. A trial earns a medal just when it passes, and gold just when it also has
+  the fewest crossings (record.stet). What's already in storage is believed, even if someone wrote
+  it by hand.
+- A trial earns a tassel just when its cable passes with the fewest crossings, and the tassel hasn't
+  been given up. Noting a second or third degree gives it up, unless it's been earned, and a first
+  degree changes nothing. None of the record's methods takes a tassel away, or gives a lost chance
+  back (record.stet). That the page notes each hint before it shows it is only tested.
 - A record reads back from its JSON as it was, and a saved draft that fits its bridge is the cable
   that's restored. A changed cable becomes the bridge's draft, unless the bridge has some other
   draft than the one that the player saw, and then that draft is kept (record.stet).
 
 ## What's checked as it runs
 
-- A trial is noted, and a draft is kept, only under the bridge that its cable was made for.
+- A trial is noted, a draft is kept and an aim is judged only under the bridge that its cable was
+  made for.
 - A crossing that the page sets, and a cord, lane or section that it asks about, is on the bridge.
 
 ## What's only tested
 
 - How the page joins up the proved parts. It's played beside a plain model (model.tests) through
-  presses, undo, walks and reloads, and its gauges, flag, bunting and medals are compared at each
-  step (attempt.tests).
+  presses, undo, hints, walks and reloads, and its gauges, flag, bunting, hints, medals and tassels
+  are compared at each step (attempt.tests).
 - That the claims describe the intended game. The survey and the solver are compared with the model
   on small bridges. On each of the twelve it passes an answer and fails every shorter plan, and it
   passes an answer to each of 36 wild gorges.
@@ -149,7 +163,8 @@ the page draws, or which values it passes to these functions, so those are only 
   and its buttons and keys. The glide and the walk are tested with reduced motion too, and a script
   checks that it turns off every animation in the project's style sheets.
 - That the knots stay where they are, and big enough to press, whatever the page says around them.
-  The largest bridge is tried in eleven windows, from a small phone's to a desktop's.
+  The largest bridge is tried in thirteen windows, from a small phone's to a desktop's, with the
+  longest kind of hint too. The size of its numbers is tested at 1366×640.
 
 The scenery, how the style sheets' animations look and the help's wording have no tests. Nobody has
 tried it with a screen reader.
@@ -166,7 +181,7 @@ It's all in site/src, where a .css or .tests file belongs to the .stet file of t
 | State | attempt, saved, motion |
 | The workbench | bench, cords, knots, panels |
 | The gorge | scene, scenery, span, procession, figures |
-| The frame | app, masthead, wilds, help, commands |
+| The frame | app, masthead, honors, wilds, help, commands |
 
 It uses Stet's look, icons, dialog, menus, tooltips, shortcuts, list_keys and undo. It leaves out
 data_table, since the gauges are part of the cable's drawing, and have to line up with its sections.
