@@ -16,6 +16,13 @@ It's written in Stet, whose pages are experimental. It has only been tried in Ch
     stet test           # runs the tests, some of which need Chromium
     stet release        # writes the site to site/dist
 
+## Open question
+
+Should a first hint mark the crossings while the tassel is still to be earned? The marks would show
+where to make a change, and nobody may earn a tassel after being shown a place. So for now they wait
+for the second ask, unless they're all ticks. To show them sooner, either that rule has to be eased,
+or a first hint has to cost the tassel.
+
 ## The rules
 
 From the brief:
@@ -68,6 +75,19 @@ Hints:
 - In a tab that missed a change to the cable or the aim, the next ask only brings it up to date, and
   costs nothing.
 
+Marks:
+
+- While a hint is up, each crossing is marked by that hint's goal. One that can stay exactly as it is
+  has a tick in a green square. One that must be removed, flipped or moved to other lanes has an
+  exclamation mark in an orange triangle. An empty joint has no mark, even if the goal needs a
+  crossing there.
+- A mark is beside its crossing on the cable, and on the corner of its tag. The names of that knot
+  and tag end in "can stay" or "must change".
+- A first degree has no marks if the tassel is still to be earned and some crossing must change,
+  since they would show a place. Ticks alone would give it away too. They appear as soon as the
+  tassel is earned or given up, even in another tab.
+- Marks go when their hint does, are worked out again when it is, and aren't saved.
+
 Tassels:
 
 - Sending a cable with the fewest crossings earns a tassel, if no second or third degree has ever
@@ -84,6 +104,9 @@ These must always hold:
 
 - A hint on the screen is true of the cable on the bench. Each move that's followed leaves exactly
   one change fewer and is never refused, and the last meets the aim.
+- Marks agree with their hint. As many crossings are ticked as can stay, every other one is marked as
+  having to change, and the next change is never at a ticked one.
+- A mark never changes the cable, hides a number or gets in the way of a press.
 - Nobody earns a tassel after being shown a place or a move on that bridge, and nobody else who wins
   its gold is denied one.
 - No medal or tassel is ever lost by playing.
