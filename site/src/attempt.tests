@@ -236,7 +236,7 @@ fn expect_hint(tab: BrowserTab, model: Model) {
   way = model.way() else panic("there's no way")
   if model.degree == 1 {
     expect said.contains("it takes {way.changes} change")
-    expect said.contains("{way.staying} of {used_by(model.plan)} ") == (used_by(model.plan) > 0)
+    expect said.contains("{way.staying.size} of {used_by(model.plan)} ") == (used_by(model.plan) > 0)
     expect not said.contains("section")
   } else {
     (joint, gap) = knot_to_press(model)

@@ -68,8 +68,15 @@ pub fn model_solutions(bridge: Bridge, limit: Int) -> List<Plan> {
   plans.filter(plan => model_first_weak(bridge, plan) is none)
 }
 
-// What a hint should say: the changes that it takes, the crossings that stay, and the next change.
-pub data ModelWay { changes: Int, staying: Int, joint: Size, crossing: Crossing? }
+// What a hint should say: the changes that it takes, the joints whose crossings can stay and must
+// change, and the next change.
+pub data ModelWay {
+  changes: Int,
+  staying: List<Int>,
+  going: List<Int>,
+  joint: Size,
+  crossing: Crossing?,
+}
 
 pub fn model_way(bridge: Bridge, plan: Plan, is_for_gold: Bool) -> ModelWay? {
   var goals = model_solutions(bridge, bridge.allowance)
@@ -84,8 +91,9 @@ pub fn model_way(bridge: Bridge, plan: Plan, is_for_gold: Bool) -> ModelWay? {
   goal = goals[0]
   to_change = joints.filter(joint => goal[joint] != plan[joint])
   joint = to_change.first_where(it => goal[it] is none) else try to_change.first()
-  staying = joints.count(it => plan[it] is not none and not to_change.has(it))
-  ModelWay { changes: to_change.size, staying, joint, crossing: goal[joint] }
+  staying = joints.filter(it => plan[it] is not none and not to_change.has(it))
+  going = to_change.filter(it => plan[it] is not none)
+  ModelWay { changes: to_change.size, staying, going, joint, crossing: goal[joint] }
 }
 
 pub fn any_plan(bridge: Bridge, seed: u32) -> Plan {

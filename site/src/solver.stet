@@ -144,8 +144,14 @@ pub spec fn is_nearest(cable: Cable, aim: Aim, goal: [Crossing?]) -> Bool {
   }
 }
 
-// How many changes it takes to meet an aim, how many crossings are left alone, and what comes next.
-pub data Way { changes: Int, staying: Int, next: Step }
+// What a goal makes of one of the cable's crossings.
+pub type Mark = can_stay | must_change
+
+// How many changes it takes to meet an aim, each joint's mark, and what comes next.
+pub data Way { changes: Int, marks: List<Mark?>, next: Step }
+
+// How many crossings are left alone.
+pub fn Way.staying(self) -> Int { @marks.count(mark => mark == some(:can_stay)) }
 
 // Whether all of a way is true of one nearest goal, and its step changes the cable.
 pub spec fn leads_nearer(cable: Cable, aim: Aim, way: Way) -> Bool {
@@ -154,7 +160,8 @@ pub spec fn leads_nearer(cable: Cable, aim: Aim, way: Way) -> Bool {
     and any goal: Plan {
       is_nearest(cable, aim, goal)
         and way.changes == distance(cable.plan, goal)
-        and way.staying == crossings_shared(cable.plan, goal)
+        and way.staying() == crossings_shared(cable.plan, goal)
+        and are_marks_for(cable.plan, goal, way.marks)
         and way.next.crossing == goal[way.next.joint]
     }
 }
@@ -162,6 +169,14 @@ pub spec fn leads_nearer(cable: Cable, aim: Aim, way: Way) -> Bool {
 pub spec fn crossings_shared(one: [Crossing?], other: [Crossing?]) -> Int {
   range_list(0, other.size)
     .count(joint => other[joint] is not none and one.get(joint) == some(other[joint]))
+}
+
+// Just the crossings have marks, and just those that the goal has too can stay.
+pub spec fn are_marks_for(plan: [Crossing?], goal: [Crossing?], marks: [Mark?]) -> Bool {
+  marks.size == plan.size and goal.size == plan.size and every joint, mark in marks {
+    (mark is none) == (plan[joint] is none)
+      and (mark == some(:can_stay)) == (plan[joint] is not none and plan[joint] == goal[joint])
+  }
 }
 
 pub spec fn has_room_for(cable: Cable, step: Step) -> Bool {
@@ -190,7 +205,7 @@ pub fn find_way(cable: Cable, aim: Aim) -> Way? {
     has_no_more_crossings(cable.plan.with_item_at(next.joint, next.crossing), goal)
   }
 
-  Way { changes: steps.size, staying: count_staying(cable.plan, goal), next }
+  Way { changes: steps.size, marks: marks_for(cable.plan, goal), next }
 }
 
 // Following a way's step leaves exactly one change fewer, and the last step meets the aim.
@@ -224,15 +239,17 @@ pub proof fn step_leaves_one_fewer(cable: Cable, aim: Aim, way: Way, after: Cabl
   }
 }
 
-fn count_staying(present: [Crossing?], goal: [Crossing?]) -> Int {
-  claim result == crossings_shared(present, goal)
+fn marks_for(present: [Crossing?], goal: [Crossing?]) -> List<Mark?> {
+  require present.size == goal.size
+  claim are_marks_for(present, goal, result)
+  claim result.count(mark => mark == some(:can_stay)) == crossings_shared(present, goal)
 
-  var count = 0
-  for joint, crossing in goal {
-    if crossing is not none and present[joint] == crossing { count += 1 }
+  var marks = List<Mark?>()
+  for joint, wanted in goal {
+    marks.push(present[joint].map(made => if made == wanted { :can_stay } else { :must_change }))
   }
 
-  count
+  marks
 }
 
 fn goals(bridge: Bridge, aim: Aim) -> List<Plan> {

@@ -26,6 +26,10 @@ test "hints lead from any cable to one that meets the aim" (
   if aim == :gold and fewest(bridge) is some(count) { expect cable.crossing_count() == count }
 }
 
+fn joints_with(way: Way, mark: Mark) -> List<Int> {
+  List.filled_by(way.marks.size, joint => joint).filter(joint => way.marks[joint] == mark)
+}
+
 test "the way is the one that the plain model finds, ties and all" {
   seed = u32(each(0..60))
   aim = each(Aim.all)
@@ -33,7 +37,8 @@ test "the way is the one that the plain model finds, ties and all" {
   cable = Cable.of(bridge, any_plan(bridge, seed)) else return
   found = find_way(cable, aim).map(way => ModelWay {
     changes: way.changes,
-    staying: way.staying,
+    staying: joints_with(way, :can_stay),
+    going: joints_with(way, :must_change),
     joint: way.next.joint,
     crossing: way.next.crossing,
   })

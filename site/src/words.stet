@@ -100,7 +100,7 @@ fn how_far(cable: Cable, way: Way) -> Text {
   changes = "it takes {way.changes.with_noun("change", "changes")}"
   made = cable.crossing_count()
   if made == 0 { return changes }
-  "{changes}, and {way.staying} of {made.with_noun("crossing", "crossings")} can stay"
+  "{changes}, and {way.staying()} of {made.with_noun("crossing", "crossings")} can stay"
 }
 
 fn move_name(cable: Cable, step: Step) -> Text {
