@@ -29,6 +29,7 @@ pub helper attempt(level: Level, on.set_out) {
   pub live verdict = @trial.verdict
   pub live stage = @trial.stage
   pub live hint = @trial.hint
+  pub live marks = @trial.marks(@tassel)
   pub live has_crossed = @trial.has_crossed()
   pub live marked = @trial.marked()
   pub live can_undo = @history.can_undo()

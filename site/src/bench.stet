@@ -5,6 +5,7 @@ import ./cable { Cable }
 import ./cords { Cords }
 import ./knots { Knots }
 import ./layout { Area, Layout, Point, first_edge, near_bank }
+import ./marks { CableMarks }
 import ./survey { Section }
 import ./words
 import ./route
@@ -50,6 +51,7 @@ pub view Bench(game: attempt) {
     <Beam layout={@layout} along={near_bank - 5.0}/>
     <Beam layout={@layout} along={@layout.far_bank()}/>
     <Knots game={game} layout={@layout}/>
+    <CableMarks game={game} layout={@layout}/>
   </svg>
 }
 

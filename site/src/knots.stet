@@ -73,7 +73,7 @@ view Knot(game: attempt, layout: Layout, joint: Size, gap: Size, is_current: Boo
     class="knot"
     class.crossed={@is_crossed}
     role="button"
-    aria-label={words.knot_name(game.cable, joint, gap)}
+    aria-label={words.knot_name(game.cable, joint, gap, game.marks[joint])}
     transform="translate({@at.written()})"
     tabindex={if is_current { 0 } else { -1 }}
     on.focus={on.arrive()}

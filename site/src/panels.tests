@@ -50,7 +50,7 @@ test "a hint lights its knot, and stays up until it has been followed" {
   expect ask(tab, times: 3) == "Hint: put gold over red after section 3."
   tab.click(css(".beacon"))
   expect message(tab) == "Hint: put gold over red after section 3."
-  tab.click("Crossed red over gold after section 3")
+  tab.click("Crossed red over gold after section 3, must change")
   expect message(tab) == "Every section holds, and every cord reaches."
   expect tab.count(css(".beacon")) == 0 and tab.is_disabled("Hint")
 }

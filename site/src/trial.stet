@@ -1,7 +1,8 @@
 // A cable, how the procession has fared on it, and any hint that has been given for it.
 import ./cable { Cable }
+import ./record { Tassel }
 import ./route { Plan }
-import ./solver { Aim, Way, has_room_for, leads_nearer, needs_hint }
+import ./solver { Aim, Mark, Way, has_room_for, leads_nearer, needs_hint }
 import ./survey { Verdict, is_first_weak, is_sound }
 
 pub type Stage = waiting | walking | finished
@@ -69,6 +70,15 @@ pub fn Trial.give_hint(edit self, aim: Aim, degree: Degree) {
 
   if @stage == :walking { return }
   @hint = solver.find_way(@cable, aim).map(way => Hint { aim, way, degree })
+}
+
+// Each joint's mark. A crossing that must change is a place, so a first degree, which is free,
+// doesn't single one out while the tassel is still to be earned.
+pub fn Trial.marks(self, tassel: Tassel?) -> List<Mark?> {
+  unmarked = List<Mark?>.filled(@cable.plan.size, none)
+  hint = @hint else return unmarked
+  is_at_stake = hint.degree == :how_far and tassel is none
+  if is_at_stake and hint.way.marks.has(some(:must_change)) { unmarked } else { hint.way.marks }
 }
 
 pub fn Trial.drop_hint(edit self) {

@@ -2,7 +2,7 @@
 import ./cable { Cable }
 import ./record { Tassel }
 import ./route { Crossing }
-import ./solver { Step, Way }
+import ./solver { Mark, Step, Way }
 import ./trial { Hint }
 
 // Cords are told apart by their dyes, which come in this order.
@@ -21,10 +21,17 @@ pub fn crossing_name(cable: Cable, joint: Size, crossing: Crossing) -> Text {
 
 pub fn joint_name(joint: Size) -> Text { "after section {joint + 1}" }
 
+// How the name of a crossing's button ends.
+table mark_ending(mark: Mark?) -> Str {
+  some(:can_stay) => ", can stay"
+  some(:must_change) => ", must change"
+  none => ""
+}
+
 // The name of the button in one gap of a joint.
-pub fn knot_name(cable: Cable, joint: Size, gap: Size) -> Text {
+pub fn knot_name(cable: Cable, joint: Size, gap: Size, mark: Mark?) -> Text {
   if cable.plan[joint] is some(crossing) and crossing.gap() == gap {
-    return "Crossed {crossing_name(cable, joint, crossing)} {joint_name(joint)}"
+    return "Crossed {crossing_name(cable, joint, crossing)} {joint_name(joint)}{mark_ending(mark)}"
   }
 
   (one, other) = (dye_at(cable, joint, gap), dye_at(cable, joint, gap + 1))

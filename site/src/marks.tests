@@ -1,0 +1,109 @@
+// The marks that show which crossings can stay.
+import test_tabs { BrowserTab, css }
+import ./reading {
+  ask, honors, lit_knots, marks, message, open_bridge, put, send_and_skip, tags, warning,
+}
+
+with test_tabs
+
+test "bridge 8's marks stay through the move, and go with a change or a reload" {
+  tab = open_bridge("8")
+  expect ask(tab, times: 2) == "Hint: the next change is at the joint after section 3."
+  expect lit_knots(tab) == 3 and marks(tab) == ([1, 5], [3, 7])
+  expect ask(tab) == "Hint: remove the crossing after section 3."
+  expect marks(tab) == ([1, 5], [3, 7])
+
+  tab.click(css(".tag", text: "3–4"))
+  expect not message(tab).starts_with("Hint") and marks(tab) == ([], [])
+  expect ask(tab) == "Hint: it takes 2 changes, and 2 of 3 crossings can stay."
+  expect marks(tab) == ([1, 5], [7])
+  expect ask(tab) == "Hint: the next change is at the joint after section 4."
+  expect marks(tab) == ([1, 5], [7])
+  tab.reload()
+  expect tags(tab).size == 3 and marks(tab) == ([], [])
+}
+
+test "a crossing that only needs flipping must change, and its mark goes when it does" {
+  tab = open_bridge("7")
+  put(tab, "blue", "gold", 2)
+  move = "Hint: put gold over blue after section 2."
+  expect ask(tab, times: 3) == move and marks(tab) == ([], [2])
+  tab.click(css(".beacon"))
+  expect tags(tab).is_empty() and message(tab) == move and marks(tab) == ([], [])
+}
+
+test "the first of a move's two presses makes a crossing that must change" {
+  tab = open_bridge("3")
+  expect ask(tab, times: 3) == "Hint: put gold over red after section 3."
+  expect marks(tab) == ([], [])
+  tab.click(css(".beacon"))
+  expect marks(tab) == ([], [3])
+  tab.click(css(".beacon"))
+  expect marks(tab) == ([], [])
+}
+
+test "marks go by gold once there's a medal, and a walk takes them down" {
+  tab = open_bridge("6")
+  put(tab, "blue", "green", 2)
+  put(tab, "green", "gold", 3)
+  put(tab, "green", "red", 4)
+  send_and_skip(tab)
+  expect ask(tab, times: 2).starts_with("Hint for gold:") and marks(tab) == ([2], [3, 4])
+  tab.click("Send the procession")
+  expect marks(tab) == ([], [])
+}
+
+test "once the tassel is earned, a first hint has marks" {
+  tab = open_bridge("4")
+  tab.click("Remove red over gold after section 2")
+  send_and_skip(tab)
+  tab.click("Start over")
+  expect ask(tab) == "Hint for gold: it takes 1 change, and 2 of 3 crossings can stay."
+  expect marks(tab) == ([3, 5], [2])
+  tab.click(css(".tag", text: "2–3"))
+  expect tags(tab) == ["3–4", "5–6"] and marks(tab) == ([], [])
+}
+
+test "while the tassel is at stake, a first hint shows no place, and is still free" {
+  tab = open_bridge("4")
+  expect ask(tab) == "Hint: it takes 1 change, and 2 of 3 crossings can stay.{warning}"
+  expect marks(tab) == ([], [])
+  tab.click("Remove red over gold after section 2")
+  send_and_skip(tab)
+  expect honors(tab) == ["Gold", "Tassel"]
+}
+
+test "while the tassel is at stake, a first hint has marks only if they're all ticks" {
+  tab = open_bridge("7")
+  put(tab, "blue", "gold", 2)
+  expect ask(tab).ends_with("0 of 1 crossing can stay.{warning}") and marks(tab) == ([], [])
+  tab.click(css(".tag"))
+  put(tab, "gold", "blue", 2)
+  expect ask(tab).ends_with("1 of 1 crossing can stay.{warning}") and marks(tab) == ([2], [])
+}
+
+test "a first hint gets its marks when another tab gives up the tassel" {
+  (tab, other) = (open_bridge("4"), open_bridge("4"))
+  _ = ask(tab)
+  expect marks(tab) == ([], [])
+  _ = ask(other, times: 2)
+  expect marks(tab) == ([3, 5], [2])
+}
+
+test "with the storage full, marks come as they otherwise would" {
+  tab = open_bridge("8")
+  tab.set_storage_full(true)
+  _ = ask(tab, times: 2)
+  expect marks(tab) == ([1, 5], [3, 7])
+  tab.click(css(".tag", text: "3–4"))
+  _ = ask(tab)
+  expect marks(tab) == ([1, 5], [7])
+}
+
+test "a screen reader hears a mark with its crossing" {
+  tab = open_bridge("4")
+  _ = ask(tab, times: 2)
+  expect tab.name_of(css("#knot-1-0")) == "Crossed red over gold after section 2, must change"
+  expect tab.name_of(css("#knot-2-1")) == "Crossed blue over red after section 3, can stay"
+  expect tab.name_of(css("#knot-1-1")) == "Cross gold and blue after section 2"
+}
