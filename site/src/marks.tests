@@ -106,4 +106,7 @@ test "a screen reader hears a mark with its crossing" {
   expect tab.name_of(css("#knot-1-0")) == "Crossed red over gold after section 2, must change"
   expect tab.name_of(css("#knot-2-1")) == "Crossed blue over red after section 3, can stay"
   expect tab.name_of(css("#knot-1-1")) == "Cross gold and blue after section 2"
+  expect tab.name_of(css(".tag", text: "2–3"))
+    == "Remove red over gold after section 2, must change"
+  expect tab.name_of(css(".tag", text: "3–4")) == "Remove blue over red after section 3, can stay"
 }

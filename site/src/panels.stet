@@ -4,6 +4,7 @@ import ./attempt { attempt }
 import ./bridge { share }
 import ./cable { Cable }
 import ./levels { Level }
+import ./marks { Badge }
 import ./route { Crossing }
 import ./wilds
 import ./words
@@ -107,11 +108,11 @@ pub view Crossings(game: attempt) {
 }
 
 view Tag(game: attempt, joint: Size, crossing: Crossing) {
-  live name = words.crossing_name(game.cable, joint, crossing)
+  live mark = game.marks[joint]
 
   <button
     class="tag"
-    aria-label="Remove {@name} {words.joint_name(joint)}"
+    aria-label={words.tag_name(game.cable, joint, crossing, @mark)}
     on.click={game.set(joint, none)}
   >
     <svg viewBox="0 0 20 16" aria-hidden="true">
@@ -126,6 +127,7 @@ view Tag(game: attempt, joint: Size, crossing: Crossing) {
     </svg>
     <span>"{joint + 1}–{joint + 2}"</span>
     <Icon name={icons.x}/>
+    if @mark is some(mark) { <Badge mark={mark}/> }
   </button>
 }
 

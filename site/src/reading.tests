@@ -49,11 +49,11 @@ pub fn ask(tab: BrowserTab, times: Int = 1) -> Text {
 pub fn lit_knots(tab: BrowserTab) -> Int { tab.count(css(".beacon")) }
 
 // The sections after which a crossing can stay, and those after which one must change. It checks
-// that the knots' names say the same as the marks, and that there are no other marks.
+// that the cable, the tags and their names all say the same, and that there are no other marks.
 pub fn marks(tab: BrowserTab) -> (List<Int>, List<Int>) {
   staying = marked_as(tab, "can_stay", "can stay")
   going = marked_as(tab, "must_change", "must change")
-  expect tab.count(css(".bench .mark")) == staying.size + going.size
+  expect tab.count(css(".mark")) == 2 * (staying.size + going.size)
   (staying, going)
 }
 
@@ -61,11 +61,13 @@ fn marked_as(tab: BrowserTab, kind: Str, words: Str) -> List<Int> {
   var sections = List<Int>()
   for after in 1..tab.count(css(".ordinal")) {
     if tab.count(css("#mark-{after - 1} .{kind}")) == 0 { continue }
-    expect tab.count(css(".knot.crossed[aria-label$='section {after}, {words}']")) == 1
+    named = "[aria-label$='section {after}, {words}']"
+    expect tab.count(css(".knot.crossed{named}")) == 1
+    expect tab.count(css(".tag{named} .{kind}")) == 1
     sections.push(after)
   }
 
-  expect tab.count(css(".knot[aria-label$='{words}']")) == sections.size
+  expect tab.count(css("[aria-label$='{words}']")) == 2 * sections.size
   sections
 }
 

@@ -89,7 +89,7 @@ test "once a bridge has a medal, hints lead to gold, even from a cable that pass
   expect ask(tab) == "Hint for gold: the next change is at the joint after section 3."
   expect lit_knots(tab) == 3
   expect ask(tab) == "Hint for gold: remove the crossing after section 3."
-  tab.click("Remove green over gold after section 3")
+  tab.click("Remove green over gold after section 3, must change")
   expect tab.count(css(".weak")) > 0
   expect ask(tab) == "Hint for gold: it takes 2 changes, and 1 of 2 crossings can stay."
   expect ask(tab, times: 2) == "Hint for gold: remove the crossing after section 4."

@@ -38,6 +38,10 @@ pub fn knot_name(cable: Cable, joint: Size, gap: Size, mark: Mark?) -> Text {
   "Cross {one.name} and {other.name} {joint_name(joint)}"
 }
 
+pub fn tag_name(cable: Cable, joint: Size, crossing: Crossing, mark: Mark?) -> Text {
+  "Remove {crossing_name(cable, joint, crossing)} {joint_name(joint)}{mark_ending(mark)}"
+}
+
 // How the cable stands, in a sentence or two.
 pub fn condition(cable: Cable) -> Text {
   frail = cable.sections().count(section => section.is_whole and not section.holds())
