@@ -3,7 +3,7 @@ import random
 import test_tabs { BrowserTab, css, wait }
 import ./model { ModelWay, model_first_weak, model_solutions, model_strengths, model_way, over }
 import ./reading {
-  honors, lit_knots, medals, message, open_bridge, tags, tassels, warning, weak_sections,
+  honors, lit_knots, marks, medals, message, open_bridge, tags, tassels, warning, weak_sections,
 }
 import ./route { Crossing, Plan }
 
@@ -231,12 +231,23 @@ fn expect_hint(tab: BrowserTab, model: Model) {
   expect said.ends_with(warning)
     == (model.degree == 1 and not model.was_helped and not model.has_tassel)
   expect lit_knots(tab) == [0, 0, model.level.start.bridge.cords.size - 1, 1][model.degree]
-  if model.degree == 0 { return }
+  if model.degree == 0 {
+    expect marks(tab) == ([], [])
+    return
+  }
 
   way = model.way() else panic("there's no way")
+  would_cost_tassel = not model.was_helped and not model.has_tassel and not way.going.is_empty()
+  if would_cost_tassel {
+    expect marks(tab) == ([], [])
+  } else {
+    expect marks(tab) == (way.staying.map(joint => joint + 1), way.going.map(joint => joint + 1))
+  }
+
   if model.degree == 1 {
     expect said.contains("it takes {way.changes} change")
-    expect said.contains("{way.staying.size} of {used_by(model.plan)} ") == (used_by(model.plan) > 0)
+    expect said.contains("{way.staying.size} of {used_by(model.plan)} ")
+      == (used_by(model.plan) > 0)
     expect not said.contains("section")
   } else {
     (joint, gap) = knot_to_press(model)
@@ -294,7 +305,7 @@ test "two tabs that take turns on one bridge always show the same cable, and los
   }
 }
 
-test "in two tabs, each hint, its warning, the medal and the tassel match the model" {
+test "in two tabs, each hint, its marks and warning, the medal and the tassel match the model" {
   set_time_limit(180s)
   seed = each(0..8)
   var rng = random.new(seed)

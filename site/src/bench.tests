@@ -1,5 +1,5 @@
-import test_tabs { BoundingBox, BrowserTab, css }
-import ./reading { ask, honors, message, open_bridge, send_and_skip, warning, working }
+import test_tabs { BoundingBox, BrowserTab, css, wait }
+import ./reading { ask, honors, marks, message, open_bridge, send_and_skip, tags, warning, working }
 
 with test_tabs
 
@@ -107,6 +107,74 @@ test "on a phone that's scrolled to the end, each hint is on the screen and move
     expect is_inside(tab.bounding_box(css(".advice")), screen)
     expect tab.bounding_boxes(css("#knot-9-0 rect, .controls")) == before
   }
+}
+
+// Checks that there's a mark on each crossing and each tag, big enough to see and off every number.
+fn expect_clear_marks(tab: BrowserTab, least_width: F64) {
+  var numbers = tab.bounding_boxes(css(".unit circle, .bench text, .tag span, .tally"))
+
+  // Where the cable runs down the page, the sum is meant to float over it and its marks.
+  if tab.count(css(".bench.tall")) == 0 { numbers.push(tab.bounding_box(css(".working"))) }
+  shown = tab.bounding_boxes(css(".mark"))
+  expect shown.size == 2 * tab.count(css(".tag"))
+  for mark in shown {
+    expect mark.width >= least_width and not numbers.any(number => number.overlaps(mark))
+  }
+}
+
+test "on a phone, bridge 8's marks hide no number, and go with a refusal" {
+  tab = open_bridge("8")
+  tab.resize(390, 800)
+  _ = ask(tab, times: 2)
+  wait(1s)
+  expect marks(tab) == ([1, 5], [3, 7])
+  expect_clear_marks(tab, 14.0)
+  tab.click(css("#knot-1-0"))
+  expect message(tab) == "This bridge allows 4 crossings. Remove one first."
+  expect marks(tab) == ([], [])
+}
+
+test "in any window, marks can be seen, hide no number and move no knot or tag" {
+  set_time_limit(120s)
+  tab = open_bridge("12")
+  tab.set_frame_rate(2)
+  tab.store(:local, "grass-cable", `{"tassels":{"12":"given_up"}}`)
+
+  // A number is nearest to a mark where one crossing follows another, with the other cord on top.
+  cross(tab, [(0, 2, 1), (1, 2, 1), (2, 3, 2), (8, 3, 4), (9, 3, 4)])
+  for (width, height) in windows {
+    tab.resize(width, height)
+    wait(2s)
+    before = tab.bounding_boxes(css("#knot-0-0 rect, .tag"))
+    tab.press("h")
+    expect_clear_marks(tab, 11.0)
+    expect tab.bounding_boxes(css("#knot-0-0 rect, .tag")) == before
+    expect not tab.overflows_horizontally(css("html"))
+
+    // A refusal takes the hint down.
+    tab.press_in(css("#knot-5-0"), "enter")
+    expect tab.count(css(".mark")) == 0
+  }
+}
+
+// Presses a mark toward its left side, where it lies over a button.
+fn press_through(tab: BrowserTab, mark: Str, button: Str) {
+  (top, bottom) = (tab.bounding_box(mark), tab.bounding_box(button))
+  tab.point_at(button, top.x + top.width / 4.0 - bottom.x, top.y + top.height * 0.6 - bottom.y)
+  tab.pointer_down()
+  tab.pointer_up()
+}
+
+test "a press on a mark reaches the knot or the tag that's under it" {
+  tab = open_bridge("4")
+  _ = ask(tab, times: 2)
+  press_through(tab, css("#mark-1 .mark"), css("#knot-1-0 rect"))
+  expect tab.is_visible("Crossed gold over red after section 2")
+
+  tab.click("Undo")
+  _ = ask(tab)
+  press_through(tab, css(".tag .must_change"), css(".tag", text: "2–3"))
+  expect tags(tab) == ["3–4", "5–6"]
 }
 
 test "a medal and a tassel beside the longest title don't move the knots" {

@@ -1,21 +1,26 @@
 // The marks by which a hint shows which crossings can stay, as they're drawn.
 import icons { Icon }
 import ./attempt { attempt }
-import ./layout { Layout }
+import ./layout { Area, Layout }
+import ./route { Crossing }
 import ./solver { Mark }
 
+const size = 30.0
+
 // Just beyond a crossing its two cords have parted, and there's no number between them.
-const offset = 28.0
+fn mark_area(layout: Layout, joint: Size, crossing: Crossing) -> Area {
+  along = layout.joint(joint) + 13.0
+  across = layout.gap(crossing.gap()) - size / 2.0
+  layout.area((along, along + size), (across, across + size))
+}
 
 // A screen reader hears each of these in its knot's name.
 pub view CableMarks(game: attempt, layout: Layout) {
   for joint, found in game.marks key joint {
     mark = found else continue
     crossing = game.cable.plan[joint] else panic("only a crossing has a mark")
-    at = layout.point(layout.joint(joint) + offset, layout.gap(crossing.gap()))
-    <g id="mark-{joint}" transform="translate({at.written()})">
-      <Badge mark={mark} x="-13" y="-13" width="26" height="26"/>
-    </g>
+    area = mark_area(layout, joint, crossing)
+    <g id="mark-{joint}"><Badge mark={mark} x={area.x} y={area.y} width={size} height={size}/></g>
   }
 }
 

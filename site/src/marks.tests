@@ -1,5 +1,9 @@
 // The marks that show which crossings can stay.
 import test_tabs { BrowserTab, css }
+import ./levels
+import ./model { any_plan }
+import ./rope { Rope }
+import ./route
 import ./reading {
   ask, honors, lit_knots, marks, message, open_bridge, put, send_and_skip, tags, warning,
 }
@@ -109,4 +113,27 @@ test "a screen reader hears a mark with its crossing" {
   expect tab.name_of(css(".tag", text: "2–3"))
     == "Remove red over gold after section 2, must change"
   expect tab.name_of(css(".tag", text: "3–4")) == "Remove blue over red after section 3, can stay"
+}
+
+test "however the cords are crossed, no mark touches a number on them" {
+  bridge = levels.journey[each(0..12)].start.bridge
+  layout = Layout(bridge, each(false, true))
+  for seed in 0..20 {
+    plan = any_plan(bridge, u32(seed))
+    middles = List.filled_by(bridge.lane_count(), number => {
+      spine = Rope(bridge.cords[number], route.trace(number, plan), layout).spine
+      List.filled_by(bridge.cords[number].size, unit => rope.middle_of(spine, unit))
+    })
+
+    for joint, found in plan {
+      area = mark_area(layout, joint, found else continue)
+
+      // A number is written on a disc whose radius is 10.
+      for middle in middles.flat_map(it => it) {
+        across = middle.x - middle.x.clamp(area.x, area.x + area.width)
+        down = middle.y - middle.y.clamp(area.y, area.y + area.height)
+        expect across.hypot(down) > 10.0
+      }
+    }
+  }
 }
