@@ -55,7 +55,7 @@ view Rules() {
     </li>
     <li>
       <b>"Hints come in three degrees. "</b>
-      "The first says how many changes it takes, and how many of your crossings can stay. Ask again to see where the next change is, and a third time for the move. They lead to the nearest cable that passes, or once the bridge has a medal, to the nearest gold."
+      "The first says how many changes it takes, and how many of your crossings can stay. Ask again to see where the next change is, and a third time for the move. They lead to the nearest cable that passes, or once the bridge has a medal, to the nearest gold. A green tick marks each crossing that can stay, and an orange triangle each that must change, though while the tassel is at stake, they wait for the second hint unless all can stay."
     </li>
     <li>
       <b>"Work out a gold for yourself, and it earns a tassel. "</b>
