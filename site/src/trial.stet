@@ -75,6 +75,31 @@ pub fn Trial.give_hint(edit self, aim: Aim, degree: Degree) {
 // Each joint's mark. A crossing that must change is a place, so a first degree, which is free,
 // doesn't single one out while the tassel is still to be earned.
 pub fn Trial.marks(self, tassel: Tassel?) -> List<Mark?> {
+  claim result.size == @cable.plan.size
+  claim every joint, mark in result { mark is none or @cable.plan[joint] is not none }
+  claim if @hint is some(hint)
+      and (hint.degree != :how_far
+        or tassel is not none
+        or hint.way.staying() == @cable.crossing_count()) {
+    result == hint.way.marks
+      and result.count(mark => mark == some(:can_stay)) == hint.way.staying()
+      and every joint, mark in result { @cable.plan[joint] is none or mark is not none }
+  } else {
+    every mark in result { mark is none }
+  }
+
+  // Nobody is told to change a crossing that's ticked.
+  claim if @hint is some(hint) { result[hint.way.next.joint] != some(:can_stay) }
+
+  // A hint that leaves the tassel to be earned marks no place, and sets no crossing apart.
+  claim if @hint is some(hint) and hint.degree == :how_far and tassel is none {
+    not result.has(some(:must_change)) and every one, mark in result {
+      every other, crossing in @cable.plan {
+        @cable.plan[one] is none or crossing is none or result[other] == mark
+      }
+    }
+  }
+
   unmarked = List<Mark?>.filled(@cable.plan.size, none)
   hint = @hint else return unmarked
   is_at_stake = hint.degree == :how_far and tassel is none

@@ -23,9 +23,9 @@ pub fn joint_name(joint: Size) -> Text { "after section {joint + 1}" }
 
 // How the name of a crossing's button ends.
 table mark_ending(mark: Mark?) -> Str {
-  some(:can_stay) => ", can stay"
+  some(:can_stay)    => ", can stay"
   some(:must_change) => ", must change"
-  none => ""
+  none               => ""
 }
 
 // The name of the button in one gap of a joint.
