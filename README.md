@@ -6,8 +6,9 @@ over the gorge. There are twelve bridges, and then wild gorges, each made from a
 address, so that a friend can try the same one.
 
 Press a **+** to cross two cords, again to put the other on top, and a third time to uncross them.
-Point at a section to see how its strength adds up. There are hints by degrees and undo, it can be
-played by keyboard or on a phone, and the browser keeps your crossings, medals and tassels.
+Point at a section to see how its strength adds up. Hints come by degrees, and mark the crossings
+that can stay. There's undo, it can be played by keyboard or on a phone, and the browser keeps your
+crossings, medals and tassels.
 
 It's written in Stet, whose pages are experimental. It has only been tried in Chromium.
 
@@ -77,7 +78,7 @@ Hints:
 
 Marks:
 
-- While a hint is up, each crossing is marked by that hint's goal. One that can stay exactly as it is
+- While a hint is up, each crossing is marked by that hint's goal. One that can stay just as it is
   has a tick in a green square. One that must be removed, flipped or moved to other lanes has an
   exclamation mark in an orange triangle. An empty joint has no mark, even if the goal needs a
   crossing there.
@@ -104,8 +105,8 @@ These must always hold:
 
 - A hint on the screen is true of the cable on the bench. Each move that's followed leaves exactly
   one change fewer and is never refused, and the last meets the aim.
-- Marks agree with their hint. As many crossings are ticked as can stay, every other one is marked as
-  having to change, and the next change is never at a ticked one.
+- Marks agree with their hint. Whenever they're shown, as many crossings are ticked as can stay,
+  every other one is marked as having to change, and the next change is never at a ticked one.
 - A mark never changes the cable, hides a number or gets in the way of a press.
 - Nobody earns a tassel after being shown a place or a move on that bridge, and nobody else who wins
   its gold is denied one.
@@ -148,8 +149,15 @@ the page draws, or which values it passes to these functions, so those are only 
   has room for the move. Making that move leaves exactly one change fewer, and the last one meets
   the aim (trial.stet, solver.stet). Which goal wins a tie, and which change comes first, are only
   tested.
-- A first ask gives the first degree. Each later one keeps the same counts and move, and goes one
-  degree further, up to the third (trial.stet).
+- A hint's marks come from that same goal. Just the crossings that the goal has too are ticked,
+  which is as many as the hint says can stay. Every other crossing must change, no empty joint has a
+  mark, and the next change is never at a tick (solver.stet, trial.stet).
+- There are marks just when a hint is up, except that a first degree has none if the tassel is still
+  to be earned and some crossing must change. So such a hint marks no place, and sets no crossing
+  apart from another (trial.stet). That the page passes the bridge's own tassel, and draws the marks
+  that it's given, are only tested.
+- A first ask gives the first degree. Each later one keeps the same counts, marks and move, and goes
+  one degree further, up to the third (trial.stet).
 - Noting a pass leaves that bridge with the better of its old best and the cable's count, and
   changes no draft and no other bridge. A failure changes nothing, and saving a draft or noting a
   hint changes no best. A trial earns a medal just when it passes, and gold just when it also has
@@ -167,13 +175,14 @@ the page draws, or which values it passes to these functions, so those are only 
 
 - A trial is noted, a draft is kept and an aim is judged only under the bridge that its cable was
   made for.
+- A mark that's drawn on the cable has a crossing to go beside.
 - A crossing that the page sets, and a cord, lane or section that it asks about, is on the bridge.
 
 ## What's only tested
 
 - How the page joins up the proved parts. It's played beside a plain model (model.tests) through
-  presses, undo, hints, walks and reloads, and its gauges, flag, bunting, hints, medals and tassels
-  are compared at each step (attempt.tests).
+  presses, undo, hints, walks and reloads, and its gauges, flag, bunting, hints, marks, medals and
+  tassels are compared at each step (attempt.tests).
 - That the claims describe the intended game. The survey and the solver are compared with the model
   on small bridges. On each of the twelve it passes an answer and fails every shorter plan, and it
   passes an answer to each of 36 wild gorges.
@@ -188,6 +197,9 @@ the page draws, or which values it passes to these functions, so those are only 
 - That the knots stay where they are, and big enough to press, whatever the page says around them.
   The largest bridge is tried in thirteen windows, from a small phone's to a desktop's, with the
   longest kind of hint too. The size of its numbers is tested at 1366×640.
+- That marks can be seen, hide no number and move no knot or tag, in the same thirteen windows, and
+  that a press goes through them. Their distance from the cords' numbers is also checked on random
+  cables of all twelve bridges, once the cords have come to rest.
 
 The scenery, how the style sheets' animations look and the help's wording have no tests. Nobody has
 tried it with a screen reader.
@@ -202,7 +214,7 @@ It's all in site/src, where a .css or .tests file belongs to the .stet file of t
 | The puzzles | levels, gorges, solver, and its lemmas in proofs/solver |
 | Shapes and words | layout, rope, terrain, words |
 | State | attempt, saved, motion |
-| The workbench | bench, cords, knots, panels |
+| The workbench | bench, cords, knots, marks, panels |
 | The gorge | scene, scenery, span, procession, figures |
 | The frame | app, masthead, honors, wilds, help, commands |
 
