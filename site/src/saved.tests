@@ -6,7 +6,7 @@ with test_tabs
 
 // Wins bridge 4's gold from its start, and returns whether it has a tassel.
 fn win_fourth(tab: BrowserTab) -> Bool {
-  tab.click("Remove red over gold after section 2")
+  tab.click(css(".tag", text: "2–3"))
   send_and_skip(tab)
   expect medals(tab) == ([], ["4"])
   has_tassel = tassels(tab) == ["4"]
