@@ -116,60 +116,71 @@ These must always hold:
 
 ## What's proved
 
-These hold for every bridge and every set of crossings, in any call that returns. No proof says what
-the page draws, or which values it passes to these functions, so those are only tested.
+These rules hold for every bridge and every set of crossings. Three things are left out of them all:
 
-- A cord's lane in each section is the one that its crossings lead to. Its units come in order, one
-  to a section, with one more used each time that it goes over. No two cords share a lane, no lane
-  is empty, no cord leaves the bridge, and a crossing changes nothing on its near side (route.stet,
-  cable.stet).
-- A section's strength is the sum above. A cable passes exactly when every cord reaches and every
-  section meets its load, and otherwise the verdict names the first weak section (survey.stet).
-- The figures that the page asks a cable for follow the same rules: its verdict, its sections, the
-  cord in each lane, and each cord's strength and spare length (cable.stet).
-- A cable never has more crossings than its bridge allows, even one that's read from storage.
-  Setting a crossing changes only that place, never alters the cords, and is refused only if it
-  would go over the allowance (cable.stet).
-- Whatever a handler does, a finished walk counts as across just when its cable passes, and
-  otherwise marks the first weak section. A new cable starts with the procession waiting
-  (trial.stet).
-- On a cable that fails, the leader's position stays short of that section and of the far bank
-  (terrain.stet). That the walk's progress stays between 0 and 1, and that the sections are drawn
-  where this takes them to be, are only tested.
-- The solver finds every plan that passes within its limit, and no other. So each bridge can be
-  built with the number of crossings that it calls the fewest, and nobody could use fewer
-  (solver.stet, levels.stet).
-- Each of the twelve bridges, and each wild gorge, allows just one crossing more than its fewest
-  (levels.stet). For a gorge that's checked each time that one is made: the generator draws again
-  until the solver agrees.
-- Asking gives a hint just when no walk is under way, the cable doesn't meet the aim, and some
-  allowed cable does. The aim is gold just when the bridge has a medal (trial.stet, record.stet).
-- Whatever a handler does, a hint that's up is true of the cable as it is now: its count of changes,
-  its count of crossings that stay and its move all come from one nearest goal, and the allowance
-  has room for the move. Making that move leaves exactly one change fewer, and the last one meets
-  the aim (trial.stet, solver.stet). Which goal wins a tie, and which change comes first, are only
+- **The screen.** That the page gives the rules the right values, and draws their answers, is only
   tested.
-- A hint's marks come from that same goal. Just the crossings that the goal has too are ticked,
-  which is as many as the hint says can stay. Every other crossing must change, no empty joint has a
-  mark, and the next change is never at a tick (solver.stet, trial.stet).
-- There are marks just when a hint is up, except that a first degree has none if the tassel is still
-  to be earned and some crossing must change. So such a hint marks no place, and sets no crossing
-  apart from another (trial.stet). That the page passes the bridge's own tassel, and draws the marks
-  that it's given, are only tested.
-- A first ask gives the first degree. Each later one keeps the same counts, marks and move, and goes
-  one degree further, up to the third (trial.stet).
-- Noting a pass leaves that bridge with the better of its old best and the cable's count, and
-  changes no draft and no other bridge. A failure changes nothing, and saving a draft or noting a
-  hint changes no best. A trial earns a medal just when it passes, and gold just when it also has
-  the fewest crossings (record.stet). What's already in storage is believed, even if someone wrote
-  it by hand.
-- A trial earns a tassel just when its cable passes with the fewest crossings, and the tassel hasn't
-  been given up. Noting a second or third degree gives it up, unless it's been earned, and a first
-  degree changes nothing. None of the record's methods takes a tassel away, or gives a lost chance
-  back (record.stet). That the page notes each hint before it shows it is only tested.
-- A record reads back from its JSON as it was, and a saved draft that fits its bridge is the cable
-  that's restored. A changed cable becomes the bridge's draft, unless the bridge has some other
-  draft than the one that the player saw, and then that draft is kept (record.stet).
+- **Saving.** The proofs are about the record that one tab holds. That it reaches the browser's
+  storage and other tabs is only tested, and can fail after the storage has been full (REVIEWS.md).
+  What's in storage is believed, even if someone wrote it by hand.
+- **Finishing.** A proof says that an answer is right, and not that one always comes.
+
+The cable (route.stet, survey.stet, cable.stet):
+
+- Each cord follows its crossings from lane to lane, and every lane always has just one cord.
+- A cord keeps its sequence of strengths. It uses one unit for each section, and one more each time
+  that it goes over. A crossing changes nothing on its near side.
+- A section's strength is the sum of its cords' strengths, with the outer lanes counted twice. The
+  figures for each cord's strength and spare length follow the same rules.
+- A cable passes exactly when every cord reaches and every section meets its load. Otherwise the
+  first weak section is named.
+- A cable never has more crossings than its bridge allows, even one that's read from storage.
+- Setting a crossing changes only that joint, and is refused only if it would go over the allowance.
+
+The walk (trial.stet, terrain.stet):
+
+- A finished walk counts as across just when its cable passes, and otherwise marks the first weak
+  section. A changed cable starts with the procession waiting.
+- On a cable that fails, the llama stays short of that section. That's so while the walk's progress
+  is between none and all of it, which is only tested.
+
+The puzzles (solver.stet, levels.stet):
+
+- Each bridge and wild gorge can be built with the number of crossings that it calls the fewest, and
+  nobody could use fewer. The solver finds every cable that passes within its limit, and no other.
+- Each allows just one crossing more than its fewest. For a gorge, that's checked each time that one
+  is made.
+
+Hints and marks (trial.stet, solver.stet, record.stet):
+
+- Hints aim at gold just when the bridge has a medal. That a hint goes when another tab changes the
+  aim is only tested.
+- There's a hint to give just when no walk is under way and the cable doesn't meet the aim.
+- A hint is true of the cable as it is now. Its counts, its marks and its move all come from one
+  goal, and no cable that meets the aim is nearer. Which goal wins a tie, and which change comes
+  first, are only tested.
+- A hint's move is never refused. It leaves exactly one change fewer, and the last meets the aim.
+- A first ask gives the first degree. Each later one keeps the same counts and move, and goes one
+  degree further, up to the third.
+- A crossing is ticked just when the goal has it too, so as many are ticked as the hint says can
+  stay. Every other crossing must change, no empty joint has a mark, and the next change is never at
+  a tick.
+- Crossings are marked just when a hint is up, with one exception. While the tassel is still to be
+  earned, a first degree has marks only if they're all ticks.
+
+Medals, tassels and saved crossings (record.stet):
+
+- Sending a cable earns a medal just when it passes, and gold just when it also has the fewest
+  crossings. Nothing else earns one, and it changes no other bridge.
+- Sending a gold cable earns the tassel, unless that has been given up. Nothing else earns one.
+- A second or third degree gives up a tassel that isn't yet earned, and a first degree is free. That
+  the page records each hint before it shows it is only tested.
+- No change to the record takes away a medal or a tassel, makes a medal worse, or gives back a tassel
+  that was given up.
+- A changed cable replaces the bridge's saved crossings, unless the record has others that the
+  player hasn't seen. Then those are kept.
+- A record reads back just as it was written, and saved crossings that fit their bridge come back as
+  the same cable. Reading a damaged record is only tested.
 
 ## What's checked as it runs
 
