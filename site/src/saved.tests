@@ -1,6 +1,8 @@
-// Tassels, as they're earned, given up and kept.
+// Tassels, as they're earned, given up and kept, and all that's saved late.
 import test_tabs { BrowserTab, css }
-import ./reading { ask, lit_knots, medals, message, open_bridge, send_and_skip, tassels, warning }
+import ./reading {
+  ask, lit_knots, medals, message, open_bridge, put, send_and_skip, tags, tassels, warning,
+}
 
 with test_tabs
 
@@ -67,4 +69,41 @@ test "with the storage full, a place is still shown, and its cost is saved once 
   tab.reload()
   send_and_skip(tab)
   expect message(tab).ends_with("Nobody could use fewer.")
+}
+
+test "after a failed save and then another tab's, what both tabs do is kept" {
+  tab = open_bridge("4")
+  tab.set_storage_full(true)
+  tab.click("Remove red over gold after section 2")
+  tab.click("Dismiss")
+  tab.set_storage_full(false)
+  other = open_bridge("1")
+  other.click("Cross red and gold after section 3")
+  other.close()
+
+  send_and_skip(tab)
+  tab.click("3. Short Measure")
+  put(tab, "gold", "red", 3)
+  send_and_skip(tab)
+  tab.reload()
+  expect medals(tab) == ([], ["3", "4"]) and tassels(tab) == ["3", "4"]
+  expect tags(tab) == ["3–4"] and tab.is_visible("Crossed gold over red after section 3")
+  tab.visit("/?bridge=4")
+  expect tags(tab) == ["3–4", "5–6"]
+  tab.visit("/?bridge=1")
+  expect tags(tab) == ["3–4"]
+}
+
+test "if two tabs changed one bridge, both show the saved crossings, and the unsaved gold stands" {
+  tab = open_bridge("4")
+  tab.set_storage_full(true)
+  expect win_fourth(tab)
+  tab.set_storage_full(false)
+  other = open_bridge("4")
+  other.click(css(".tag", text: "5–6"))
+  for shown in [tab, other] {
+    expect tags(shown) == ["2–3", "3–4"] and medals(shown) == ([], ["4"])
+  }
+
+  expect tab.is_disabled("Undo") and not tab.is_visible("Dismiss")
 }
