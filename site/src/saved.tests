@@ -1,7 +1,12 @@
 // Tassels, as they're earned, given up and kept, and all that's saved late.
+import random
 import test_tabs { BrowserTab, css }
+import ./levels
+import ./model { model_solutions }
+import ./record { Tassel }
 import ./reading {
-  ask, lit_knots, medals, message, open_bridge, put, send_and_skip, tags, tassels, warning,
+  ask, lit_knots, medals, message, open_bridge, put, send_and_skip, strengths, tags, tassels,
+  warning,
 }
 
 with test_tabs
@@ -106,4 +111,105 @@ test "if two tabs changed one bridge, both show the saved crossings, and the uns
   }
 
   expect tab.is_disabled("Undo") and not tab.is_visible("Dismiss")
+}
+
+// What has been done on one bridge, in any tab. `cables` are those that may stand once it's saved.
+data Work { cables: List<Text>, best: Int? = none, tassel: Tassel? = none }
+
+fn cable_in(tab: BrowserTab) -> Text { "{tags(tab).join(" ")}: {strengths(tab)}" }
+
+fn go_to(tab: BrowserTab, level: Level) { tab.click(css(".stop", text: level.id)) }
+
+// Presses a knot, sends a cable that passes, or asks for a place. Returns whether the cable
+// changed.
+fn play(tab: BrowserTab, level: Level, edit work: Work, edit rng: random.Rng) -> Bool {
+  bridge = level.start.bridge
+  go_to(tab, level)
+  before = cable_in(tab)
+  match rng.below(3) {
+    0 => {
+      tab.click(css("#knot-{rng.below(bridge.joint_count())}-0"))
+      cable_in(tab) != before
+    }
+    1 => {
+      answers = model_solutions(bridge, bridge.allowance)
+      if tab.is_enabled("Start over") { tab.click("Start over") }
+      for joint, found in answers[rng.below(answers.size)] {
+        crossing = found else continue
+        knot = css("#knot-{joint}-{crossing.gap()}")
+        tab.click(knot)
+        if crossing.upper > crossing.under { tab.click(knot) }
+      }
+
+      send_and_skip(tab)
+      work.best = min(tags(tab).size, work.best else bridge.allowance)
+      if tassels(tab).has(level.id) { work.tassel = :earned }
+      true
+    }
+    else => {
+      for _ in 0..2 { tab.press("h") }
+      if lit_knots(tab) > 0 and work.tassel is none { work.tassel = :given_up }
+      false
+    }
+  }
+}
+
+test "whatever two tabs do while the storage is full, all their work is kept once there's room" {
+  set_time_limit(180s)
+  var rng = random.new(each(0..12))
+  bridges = levels.journey[..3]
+  tabs = [open_bridge("1"), open_bridge("1")]
+  var works = bridges.map(level => {
+    go_to(tabs[0], level)
+    Work { cables: [cable_in(tabs[0])] }
+  })
+
+  for _ in 0..2 {
+    tabs[0].set_storage_full(true)
+    var unsaved = Map<(Int, Int), Text>()
+    for _ in 0..rng.between(1, 6) {
+      (turn, at) = (rng.below(2), rng.below(3))
+      if play(tabs[turn], bridges[at], edit works[at], edit rng) {
+        unsaved[(turn, at)] = cable_in(tabs[turn])
+      }
+    }
+
+    // Either tab may be the first to save.
+    for (_, at), cable in unsaved { works[at].cables.push(cable) }
+    for at, edit work in works {
+      if unsaved.has((0, at)) or unsaved.has((1, at)) { _ = work.cables.remove(0) }
+    }
+
+    tabs[0].set_storage_full(false)
+    fresh = open_bridge("1")
+    if rng.chance(0.5) {
+      at = rng.below(3)
+      if play(fresh, bridges[at], edit works[at], edit rng) { works[at].cables = [cable_in(fresh)] }
+    }
+
+    // A procession on a bridge that nobody has built changes nothing, but it does save.
+    for tab in tabs {
+      go_to(tab, levels.journey[4])
+      send_and_skip(tab)
+    }
+
+    fresh.reload()
+    kept = Record.read(fresh.stored(:local, "grass-cable") else "\{}") else panic("it's unreadable")
+    for at, level in bridges {
+      edit work = works[at]
+      go_to(fresh, level)
+      expect work.cables.has(cable_in(fresh))
+      work.cables = [cable_in(fresh)]
+      expect kept.tassel(level) == work.tassel
+      expect (kept.medal(level) != :unbuilt) == (work.best is not none)
+      expect (kept.medal(level) == :finest) == (work.best == level.fewest)
+      for tab in tabs {
+        go_to(tab, level)
+        expect cable_in(tab) == cable_in(fresh) and not tab.is_visible("Dismiss")
+        expect medals(tab) == medals(fresh) and tassels(tab) == tassels(fresh)
+      }
+    }
+
+    fresh.close()
+  }
 }
