@@ -101,6 +101,13 @@ Tassels:
 - With the storage full, hints are still given, and a tassel that's given up is saved once there's
   room. If the tab is reloaded or closed before that, it's forgotten, like any other unsaved change.
 
+When a save fails, as it does with the storage full:
+
+- A notice says so, and play goes on. Once there's room, this tab's work is joined with whatever
+  other tabs have saved.
+- The better medal stands, and a tassel that either has earned stays earned, even if the other gave
+  it up. If both changed one bridge's crossings, the saved ones stand, and both tabs show them.
+
 These must always hold:
 
 - A hint on the screen is true of the cable on the bench. Each move that's followed leaves exactly
@@ -120,9 +127,9 @@ These rules hold for every bridge and every set of crossings. Three things are l
 
 - **The screen.** That the page gives the rules the right values, and draws their answers, is only
   tested.
-- **Saving.** The proofs are about the record that one tab holds. That it reaches the browser's
-  storage and other tabs is only tested, and can fail after the storage has been full (REVIEWS.md).
-  What's in storage is believed, even if someone wrote it by hand.
+- **Saving.** The proofs are about the record that one tab holds, and how it's joined with another.
+  That it reaches the browser's storage and other tabs is only tested. What's in storage is believed,
+  even if someone wrote it by hand.
 - **Finishing.** A proof says that an answer is right, and not that one always comes.
 
 The cable (route.stet, survey.stet, cable.stet):
@@ -175,8 +182,11 @@ Medals, tassels and saved crossings (record.stet):
 - Sending a gold cable earns the tassel, unless that has been given up. Nothing else earns one.
 - A second or third degree gives up a tassel that isn't yet earned, and a first degree is free. That
   the page records each hint before it shows it is only tested.
-- No change to the record takes away a medal or a tassel, makes a medal worse, or gives back a tassel
-  that was given up.
+- No change to the record takes away a medal or a tassel, or makes a medal worse. None gives back a
+  tassel that was given up, unless it's joined with a record in which that tassel was earned.
+- Joining a record with the saved one gives each bridge the better medal, and a tassel that either
+  has earned. Otherwise a tassel that either gave up stays given up. Crossings that have changed in
+  the saved one stand, and all others stay as they were.
 - A changed cable replaces the bridge's saved crossings, unless the record has others that the
   player hasn't seen. Then those are kept.
 - A record reads back just as it was written, and saved crossings that fit their bridge come back as
@@ -200,8 +210,10 @@ Medals, tassels and saved crossings (record.stet):
 - That a gorge's address keeps its meaning. One of each grade is pinned in full, in the page too,
   and fifty more of each by a fingerprint. Nothing proves that the generator ends, but it did for
   all 299,997 addresses when they were run once by hand.
-- Reading a record that's partly damaged, playing with the storage full, and which bridge the page
-  opens at. Two tabs are played in turn on one bridge, beside the model.
+- Reading a record that's partly damaged, and which bridge the page opens at. Two tabs are played in
+  turn on one bridge, beside the model.
+- That work is saved once there's room. Two tabs are played at random with the storage full, and a
+  third may save before they do (saved.tests).
 - All that the page draws and says, such as the cords, the gauges, the written sum and the praise,
   and its buttons and keys. The glide and the walk are tested with reduced motion too, and a script
   checks that it turns off every animation in the project's style sheets.

@@ -17,16 +17,19 @@ pub type Record {
   bests: Map<Text, Int> = Map(),
   tassels: Map<Text, Tassel> = Map(),
 }
-  // No best is ever lost or made worse, and only a trial changes one.
+  // No best is ever lost or made worse, and only a trial changes one, in this tab or another.
   claim every method {
     every id, best in old @bests { @bests.get(id) is some(now) and now <= best }
   }
-  claim every method except [note_trial] { identical(@bests, old @bests) }
-  // No tassel is ever lost, and one that's given up never comes back.
+  claim every method except [note_trial, take_in] { identical(@bests, old @bests) }
+  // No tassel is ever lost, and one that's given up never comes back, unless another tab earned it.
   claim every method {
+    every id, tassel in old @tassels { @tassels.get(id) == tassel or @tassels.get(id) == :earned }
+  }
+  claim every method except [take_in] {
     every id, tassel in old @tassels { @tassels.get(id) == tassel }
   }
-  claim every method except [note_trial, note_hint] { identical(@tassels, old @tassels) }
+  claim every method except [note_trial, note_hint, take_in] { identical(@tassels, old @tassels) }
 
 pub Record is Json
 
@@ -131,6 +134,50 @@ pub fn Record.note_hint(edit self, level: Level, seen: Cable, hint: Hint) -> Boo
   if hint.aim != @aim(level) { return false }
   if hint.degree != :how_far and @tassel(level) is none { @tassels[level.id] = :given_up }
   true
+}
+
+// Adds what other tabs have saved to a record that couldn't be. `earlier` is what the storage held
+// when this record last agreed with it, or took it in.
+pub fn Record.take_in(edit self, saved: Record, earlier: Record) {
+  // Each bridge has the better of its two medals, and a tassel that either has earned.
+  claim every id: Text {
+    @bests.get(id) == match ((old @bests).get(id), saved.bests.get(id)) {
+      (some(mine), some(theirs)) => some(min(mine, theirs))
+      (mine, none) => mine
+      (none, theirs) => theirs
+    }
+  }
+
+  claim every id: Text {
+    (@tassels.get(id) == :earned)
+        == ((old @tassels).get(id) == :earned or saved.tassels.get(id) == :earned)
+      and @tassels.has(id) == ((old @tassels).has(id) or saved.tassels.has(id))
+  }
+
+  // Crossings that another tab has saved stand, and all others stay as they are here.
+  claim every id: Text {
+    @drafts.get(id)
+      == if saved.drafts.has(id) and saved.drafts.get(id) != earlier.drafts.get(id) {
+        saved.drafts.get(id)
+      } else {
+        (old @drafts).get(id)
+      }
+  }
+
+  // Saving the result takes nothing that another tab won, and gives back no chance that it gave up.
+  claim every id, best in saved.bests { @bests.get(id) is some(now) and now <= best }
+  claim every id, tassel in saved.tassels {
+    @tassels.get(id) == tassel or (old @tassels).get(id) == :earned
+  }
+
+  for id, plan in saved.drafts {
+    if earlier.drafts.get(id) != plan { @drafts[id] = plan }
+  }
+
+  for id, best in saved.bests { @bests[id] = min(best, @bests.get(id) else best) }
+  for id, tassel in saved.tassels {
+    if @tassels.get(id) != :earned { @tassels[id] = tassel }
+  }
 }
 
 pub fn Record.tassel(self, level: Level) -> Tassel? { @tassels.get(level.id) }
