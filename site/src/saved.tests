@@ -1,12 +1,12 @@
 // Tassels, as they're earned, given up and kept, and all that's saved late.
 import random
-import test_tabs { BrowserTab, css }
+import test_tabs { BrowserTab, becomes_true, css, wait }
 import ./levels
 import ./model { model_solutions }
 import ./record { Tassel }
 import ./reading {
-  ask, lit_knots, medals, message, open_bridge, put, send_and_skip, strengths, tags, tassels,
-  warning,
+  ask, honors, lit_knots, medals, message, open_bridge, put, send_and_skip, strengths, tags,
+  tassels, warning,
 }
 
 with test_tabs
@@ -111,6 +111,34 @@ test "if two tabs changed one bridge, both show the saved crossings, and the uns
   }
 
   expect tab.is_disabled("Undo") and not tab.is_visible("Dismiss")
+}
+
+test "a tassel that's given up with the storage full is gone five seconds after there's room" {
+  tab = open_bridge("4")
+  tab.set_storage_full(true)
+  expect ask(tab, times: 3) == "Hint: remove the crossing after section 2."
+  tab.set_storage_full(false)
+  wait(5s)
+  if each(false, true) { tab.reload() }
+  other = open_bridge("4")
+  expect not win_fourth(other)
+  for shown in [tab, other] {
+    expect tags(shown) == ["3–4", "5–6"] and honors(shown) == ["Gold"]
+  }
+}
+
+test "a win is saved with no press once there's room, and its dismissed notice stays away" {
+  tab = open_bridge("4")
+  tab.set_frame_rate(2)
+  tab.set_storage_full(true)
+  expect win_fourth(tab)
+  tab.click("Dismiss")
+  if each(false, true) { tab.hide() }
+  expect not becomes_true(1m, () => tab.is_visible("Dismiss"))
+  tab.set_storage_full(false)
+  wait(5s)
+  tab.reload()
+  expect tags(tab) == ["3–4", "5–6"] and honors(tab) == ["Gold", "Tassel"]
 }
 
 // What has been done on one bridge, in any tab. `cables` are those that may stand once it's saved.
