@@ -182,11 +182,12 @@ fn play(tab: BrowserTab, level: Level, edit work: Work, edit rng: random.Rng) ->
   }
 }
 
-test "whatever two tabs do while the storage is full, all their work is kept once there's room" {
+test "whatever two tabs do while the storage is full, it's all saved within five seconds of room" {
   set_time_limit(180s)
   var rng = random.new(each(0..12))
   bridges = levels.journey[..3]
   tabs = [open_bridge("1"), open_bridge("1")]
+  for tab in tabs { tab.set_frame_rate(2) }
   var works = bridges.map(level => {
     go_to(tabs[0], level)
     Work { cables: [cable_in(tabs[0])] }
@@ -202,6 +203,8 @@ test "whatever two tabs do while the storage is full, all their work is kept onc
       }
     }
 
+    wait(Duration.from_ms(rng.below(90_000)))
+
     // Either tab may be the first to save.
     for (_, at), cable in unsaved { works[at].cables.push(cable) }
     for at, edit work in works {
@@ -215,12 +218,7 @@ test "whatever two tabs do while the storage is full, all their work is kept onc
       if play(fresh, bridges[at], edit works[at], edit rng) { works[at].cables = [cable_in(fresh)] }
     }
 
-    // A procession on a bridge that nobody has built changes nothing, but it does save.
-    for tab in tabs {
-      go_to(tab, levels.journey[4])
-      send_and_skip(tab)
-    }
-
+    wait(5s)
     fresh.reload()
     kept = Record.read(fresh.stored(:local, "grass-cable") else "\{}") else panic("it's unreadable")
     for at, level in bridges {
