@@ -98,15 +98,18 @@ Tassels:
   for a gold cable mentions it. Every bridge shows its medal and tassel beside its title.
 - A record from before there were tassels has none, and counts as having had no hints.
 - What's saved is believed, without its cable. A crash may lose the last minute of saves.
-- With the storage full, hints are still given, and a tassel that's given up is saved once there's
-  room. If the tab is reloaded or closed before that, it's forgotten, like any other unsaved change.
 
 When a save fails, as it does with the storage full:
 
-- A notice says so, and play goes on. Once there's room, this tab's work is joined with whatever
-  other tabs have saved.
+- A notice says so, and play and hints go on. Once it's dismissed, trying again doesn't bring it
+  back, unless another tab has saved meanwhile and this one still can't.
+- An open tab saves its crossings, medals, tassels and lost tassels within five seconds of there
+  being room, with no press, so long as the browser lets it run. They're joined with whatever other
+  tabs have saved.
 - The better medal stands, and a tassel that either has earned stays earned, even if the other gave
   it up. If both changed one bridge's crossings, the saved ones stand, and both tabs show them.
+- What's unsaved when a tab is reloaded or closed is forgotten, and no other tab knows of it until
+  it's saved. So until then, a tassel that was given up can still be earned in another tab.
 
 These must always hold:
 
@@ -116,8 +119,10 @@ These must always hold:
   every other one is marked as having to change, and the next change is never at a ticked one.
 - A mark never changes the cable, hides a number or gets in the way of a press.
 - Nobody earns a tassel after being shown a place or a move on that bridge, and nobody else who wins
-  its gold is denied one.
+  its gold is denied one. The one exception is a loss that couldn't be saved, as above.
 - No medal or tassel is ever lost by playing.
+- Once there's room, no medal, tassel or loss of a tassel in an open tab goes unsaved, and saving it
+  takes nothing that another tab won.
 - No hint moves the knots, and each can be read in full on a phone. In a 1366×640 window, bridge
   12's numbers are at least 11 pixels, with no scrolling and the procession in view.
 
@@ -212,8 +217,8 @@ Medals, tassels and saved crossings (record.stet):
   all 299,997 addresses when they were run once by hand.
 - Reading a record that's partly damaged, and which bridge the page opens at. Two tabs are played in
   turn on one bridge, beside the model.
-- That work is saved once there's room. Two tabs are played at random with the storage full, and a
-  third may save before they do (saved.tests).
+- That work is saved within five seconds of there being room. Two tabs are played at random with the
+  storage full, and a third may save before they do (saved.tests).
 - All that the page draws and says, such as the cords, the gauges, the written sum and the praise,
   and its buttons and keys. The glide and the walk are tested with reduced motion too, and a script
   checks that it turns off every animation in the project's style sheets.

@@ -50,6 +50,16 @@ fn catch_up() {
   @backlog = if @slot.has_failed { joined } else { none }
 }
 
+// Nothing tells a page that there's room again.
+task keep_trying {
+  run while @backlog is not none
+
+  loop {
+    await sleep(1s)
+    catch_up()
+  }
+}
+
 fn read_storage() -> Record {
   text = Storage.get(:local, storage_key) else return Record()
   Record.read(text) else Record()

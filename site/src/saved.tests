@@ -175,8 +175,10 @@ fn play(tab: BrowserTab, level: Level, edit work: Work, edit rng: random.Rng) ->
       true
     }
     else => {
-      for _ in 0..2 { tab.press("h") }
-      if lit_knots(tab) > 0 and work.tassel is none { work.tassel = :given_up }
+      // A second ask shows a place, even if another tab's late save then changes the cable.
+      tab.press("h")
+      if message(tab).starts_with("Hint") and work.tassel is none { work.tassel = :given_up }
+      tab.press("h")
       false
     }
   }
