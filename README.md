@@ -108,6 +108,7 @@ When a save fails, as it does with the storage full:
   tabs have saved.
 - The better medal stands, and a tassel that either has earned stays earned, even if the other gave
   it up. If both changed one bridge's crossings, the saved ones stand, and both tabs show them.
+- If two tabs' late saves collide, the one that was overwritten is made again.
 - What's unsaved when a tab is reloaded or closed is forgotten, and no other tab knows of it until
   it's saved. So until then, a tassel that was given up can still be earned in another tab.
 
@@ -218,7 +219,8 @@ Medals, tassels and saved crossings (record.stet):
 - Reading a record that's partly damaged, and which bridge the page opens at. Two tabs are played in
   turn on one bridge, beside the model.
 - That work is saved within five seconds of there being room. Two tabs are played at random with the
-  storage full, and a third may save before they do (saved.tests).
+  storage full, and a third may save before they do (saved.tests). One test overwrites a
+  late save as soon as it's made.
 - All that the page draws and says, such as the cords, the gauges, the written sum and the praise,
   and its buttons and keys. The glide and the walk are tested with reduced motion too, and a script
   checks that it turns off every animation in the project's style sheets.

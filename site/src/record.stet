@@ -180,6 +180,14 @@ pub fn Record.take_in(edit self, saved: Record, earlier: Record) {
   }
 }
 
+// Whether it has all that the other has, but for one bridge's crossings at most.
+pub fn Record.is_within_a_press_of(self, other: Record) -> Bool {
+  @bests == other.bests
+    and @tassels == other.tassels
+    and other.drafts.all((id, _) => @drafts.has(id))
+    and @drafts.count((id, plan) => other.drafts.get(id) != plan) <= 1
+}
+
 pub fn Record.tassel(self, level: Level) -> Tassel? { @tassels.get(level.id) }
 
 pub fn Record.medal(self, level: Level) -> Medal {

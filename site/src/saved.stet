@@ -8,14 +8,14 @@ import ./trial { Hint }
 const storage_key = "grass-cable"
 
 live slot = storage.slot(storage_key, Record(), from_text: Record.read)
-live other_tabs = storage.watch(storage_key, on.outside_change: catch_up())
+live other_tabs = storage.watch(storage_key, on.outside_change: try_again())
 
-// A record that couldn't be saved, and what the storage held at the last try.
+// A record that isn't known to be saved, and what the storage held before the last try.
 data Backlog { record: Record, stored: Record }
 
 var backlog: Backlog? = none
 
-pub live record = @slot.value
+pub live record = @backlog?.record else @slot.value
 
 pub fn keep_draft(level: Level, seen: Cable, changed: Cable) -> Bool {
   change(it => it.keep_draft(level, seen, changed))
@@ -27,27 +27,23 @@ pub fn note_hint(level: Level, seen: Cable, hint: Hint) -> Bool {
   change(it => it.note_hint(level, seen, hint))
 }
 
+// It saves just once, since another tab may answer the first of two saves and overwrite the second.
 fn change<R: Owned>(make_change: pure fn(edit Record) -> R) -> R {
   catch_up()
+  if @backlog is some(backlog) {
+    var changed = copy backlog.record
+    answer = make_change(edit changed)
+    @slot.set(changed)
+    @backlog = Backlog { ..backlog, record: changed }
+    return answer
+  }
+
   answer = @slot.change(make_change)
-  @backlog = if @slot.has_failed {
-    Backlog { record: @slot.value, stored: read_storage() }
-  } else {
-    none
+  if @slot.has_failed {
+    @backlog = Backlog { record: @slot.value, stored: read_storage() }
   }
 
   answer
-}
-
-// Once its save has failed, a slot takes in no other tab's work, and won't change what one has
-// saved. So the two are joined here.
-fn catch_up() {
-  var joined = copy (@backlog else return)
-  stored = read_storage()
-  joined.record.take_in(stored, joined.stored)
-  joined.stored = stored
-  @slot.set(joined.record)
-  @backlog = if @slot.has_failed { joined } else { none }
 }
 
 // Nothing tells a page that there's room again.
@@ -56,7 +52,31 @@ task keep_trying {
 
   loop {
     await sleep(1s)
-    catch_up()
+    try_again()
+  }
+}
+
+fn try_again() {
+  catch_up()
+  if @backlog is some(backlog) { @slot.set(backlog.record) }
+}
+
+// Once its save has failed, a slot takes in no other tab's work, and won't change what one has
+// saved. So the two are joined here.
+fn catch_up() {
+  Backlog { record: mine, stored: earlier } = @backlog else return
+  stored = read_storage()
+  var joined = copy mine
+  joined.take_in(stored, earlier)
+
+  // Two tabs that wait for room can write at the same moment, and the browser keeps only one. So a
+  // try only counts once it's found in the storage, even if a press elsewhere has since followed
+  // it.
+  if not @slot.has_failed and (joined == stored or stored.is_within_a_press_of(mine)) {
+    @slot.read_again()
+    @backlog = none
+  } else {
+    @backlog = Backlog { record: joined, stored }
   }
 }
 

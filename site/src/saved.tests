@@ -141,6 +141,40 @@ test "a win is saved with no press once there's room, and its dismissed notice s
   expect tags(tab) == ["3–4", "5–6"] and honors(tab) == ["Gold", "Tassel"]
 }
 
+// Makes room, and waits for just as long as it takes the tab to save.
+fn let_save(tab: BrowserTab) {
+  before = tab.stored(:local, "grass-cable")
+  tab.set_storage_full(false)
+  expect becomes_true(5s, () => tab.stored(:local, "grass-cable") != before)
+}
+
+test "a late save that another tab's overwrites at the same moment is made again" {
+  tab = open_bridge("4")
+  tab.set_storage_full(true)
+  has_won = each(false, true)
+  if has_won { expect win_fourth(tab) } else { tab.click(css(".tag", text: "2–3")) }
+  let_save(tab)
+  elsewhere = `{"drafts":{"1":[null,{"upper":0,"under":1},null,null]}}`
+  tab.store(:local, "grass-cable", elsewhere, is_heard: each(false, true))
+  wait(3s)
+  tab.reload()
+  expect tags(tab) == ["3–4", "5–6"] and tassels(tab) == if has_won { ["4"] } else { [] }
+  tab.visit("/?bridge=1")
+  expect tags(tab) == ["2–3"]
+}
+
+test "crossings that another tab puts back just after a late save stay put back" {
+  (tab, other) = (open_bridge("1"), open_bridge("1"))
+  tab.click(css("#knot-3-0"))
+  tab.set_storage_full(true)
+  tab.click(css("#knot-0-0"))
+  if each(false, true) { send_and_skip(tab) }
+  let_save(tab)
+  other.click(css(".tag", text: "1–2"))
+  wait(3s)
+  expect tags(tab) == ["4–5"] and tags(other) == ["4–5"]
+}
+
 // What has been done on one bridge, in any tab. `cables` are those that may stand once it's saved.
 data Work { cables: List<Text>, best: Int? = none, tassel: Tassel? = none }
 
