@@ -1,5 +1,7 @@
 import test_tabs { BoundingBox, BrowserTab, css, wait }
-import ./reading { ask, honors, marks, message, open_bridge, send_and_skip, tags, warning, working }
+import ./reading {
+  ask, honors, marks, message, open_bridge, open_window, send_and_skip, tags, warning, working,
+}
 
 with test_tabs
 
@@ -107,6 +109,38 @@ test "on a phone that's scrolled to the end, each hint is on the screen and move
     expect is_inside(tab.bounding_box(css(".advice")), screen)
     expect tab.bounding_boxes(css("#knot-9-0 rect, .controls")) == before
   }
+}
+
+// Where every knot is in the window.
+fn knots_in(tab: BrowserTab) -> List<BoundingBox> { tab.bounding_boxes(css(".knot rect")) }
+
+test "on a phone that's scrolled to the end, three taps on one spot go round one knot" {
+  tab = open_window("4", 390, 800)
+  tab.scroll_by(css("html"), 0.0, 5000.0)
+  before = knots_in(tab)
+  for name in ["Crossed blue over gold", "Cross gold and blue", "Crossed gold over blue"] {
+    tab.tap(css("#knot-4-0"))
+    wait(1s)
+    expect tab.name_of(css("#knot-4-0")) == "{name} after section 5" and knots_in(tab) == before
+  }
+}
+
+test "on a phone that's scrolled to the end, removing the second of two crossings moves no knot" {
+  tab = open_window("7", 390, 800)
+  for joint in [5, 6] {
+    tab.tap(css("#knot-{joint}-0"))
+    wait(1s)
+  }
+
+  tab.scroll_by(css("html"), 0.0, 5000.0)
+  before = knots_in(tab)
+  for _ in 0..2 {
+    tab.tap(css("#knot-6-0"))
+    wait(1s)
+    expect knots_in(tab) == before
+  }
+
+  expect tags(tab) == ["6–7"]
 }
 
 // Checks that there's a mark on each crossing and each tag, big enough to see and off every number.
