@@ -1,6 +1,9 @@
+import random
 import test_tabs { BoundingBox, BrowserTab, css, wait }
+import ./levels { Level }
 import ./reading {
-  ask, honors, marks, message, open_bridge, open_window, send_and_skip, tags, warning, working,
+  ask, follow_hints, honors, marks, message, open_bridge, open_window, send_and_skip, tags, warning,
+  working,
 }
 
 with test_tabs
@@ -141,6 +144,61 @@ test "on a phone that's scrolled to the end, removing the second of two crossing
   }
 
   expect tags(tab) == ["6–7"]
+}
+
+// Presses a control, and returns where the knots were once it had been scrolled into reach.
+fn press_control(tab: BrowserTab, target: Str, has_touch: Bool) -> List<BoundingBox> {
+  if has_touch { tab.finger_down(target, 14.0, 14.0) } else { tab.hover(target) }
+  before = knots_in(tab)
+  if has_touch {
+    tab.finger_up()
+  } else {
+    tab.pointer_down()
+    tab.pointer_up()
+  }
+
+  before
+}
+
+// A knot, a tag, Undo, Redo, Start over or Hint. Knots come up most, so that the allowance fills.
+fn any_control(tab: BrowserTab, level: Level, edit rng: random.Rng) -> Text {
+  made = tags(tab)
+  tool = css(".tools > :nth-child({rng.between(1, 4)})")
+  if rng.chance(0.2) and not made.is_empty() {
+    return css(".tag", text: made[rng.below(made.size)])
+  }
+
+  if rng.chance(0.3) and tab.is_enabled(tool) { return tool }
+  bridge = level.start.bridge
+  css("#knot-{rng.below(bridge.joint_count())}-{rng.below(bridge.lane_count() - 1)}")
+}
+
+test "in any window, however it's scrolled, nothing that's done to the cable moves a knot" {
+  set_time_limit(120s)
+  (at, has_touch) = (each(0..windows.size), each(false, true))
+  (width, height) = windows[at]
+  var rng = random.new(2 * at + Int(has_touch))
+  for id in ["{rng.between(1, 10)}", "12"] {
+    level = levels.find(id) else panic("there's no such bridge")
+    tab = open_window(id, width, height, has_touch: has_touch)
+    tab.set_frame_rate(2)
+
+    // The first change after a pass also takes a button away.
+    follow_hints(tab)
+    send_and_skip(tab)
+    length = tab.bounding_box(css("html")).height
+    for _ in 0..12 {
+      tab.scroll_by(css("html"), 0.0, if rng.chance(0.7) { 5000.0 } else { -F64(rng.below(600)) })
+      before = press_control(tab, any_control(tab, level, edit rng), has_touch)
+      wait(600ms)
+      expect knots_in(tab) == before
+
+      // A page that keeps its length can't move them from any other place either.
+      expect tab.bounding_box(css("html")).height == length
+    }
+
+    tab.close()
+  }
 }
 
 // Checks that there's a mark on each crossing and each tag, big enough to see and off every number.

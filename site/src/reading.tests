@@ -85,7 +85,7 @@ pub fn follow_hints(tab: BrowserTab) {
     if tab.is_disabled("Hint") { return }
     _ = ask(tab, times: 3)
     for _ in 0..2 {
-      if tab.count(css(".beacon")) == 1 { tab.click(css(".beacon")) }
+      if tab.count(css(".beacon")) == 1 { tab.click(css(".knot:has(.beacon)")) }
     }
   }
 }
