@@ -124,6 +124,8 @@ These must always hold:
 - No medal or tassel is ever lost by playing.
 - Once there's room, no medal, tassel or loss of a tassel in an open tab goes unsaved, and saving it
   takes nothing that another tab won.
+- Nothing that's done to the cable moves its knots, however the page is scrolled. Sending the
+  procession does scroll the gorge into view.
 - No hint moves the knots, and each can be read in full on a phone. In a 1366×640 window, bridge
   12's numbers are at least 11 pixels, with no scrolling and the procession in view.
 
@@ -226,7 +228,8 @@ Medals, tassels and saved crossings (record.stet):
   checks that it turns off every animation in the project's style sheets.
 - That the knots stay where they are, and big enough to press, whatever the page says around them.
   The largest bridge is tried in thirteen windows, from a small phone's to a desktop's, with the
-  longest kind of hint too. The size of its numbers is tested at 1366×640.
+  longest kind of hint too. The size of its numbers is tested at 1366×640. In each window, knots,
+  tags and tools are also pressed at random, by mouse and by touch, with the page scrolled.
 - That marks can be seen, hide no number and move no knot or tag, in the same thirteen windows, and
   that a press goes through them. Their distance from the cords' numbers is also checked on random
   cables of all twelve bridges, once the cords have come to rest.

@@ -27,6 +27,9 @@ body { background: var(--cloth) }
   min-height: 40rem;
   background: var(--cloth);
   color: var(--paper);
+
+  /* The browser would scroll to follow a message or a cord that has shifted, and so move the knots. */
+  overflow-anchor: none;
 }
 
 .game { display: flex; flex: 1; flex-direction: column; min-height: 0 }

@@ -37,9 +37,21 @@
   .tag { flex: none }
 }
 
-/* Nothing above the cable may change its height, or the knots would move under the finger. */
+/* Nothing above or below the cable may change its height, or the knots would move under the finger. */
 @media (max-width: 640px), (max-width: 900px) and (orientation: portrait) {
-  .crossings { order: 2; justify-content: center; padding: 0 0.75rem 1rem }
+  /* Each crossing that's allowed has a cell, made or not, so there are always as many rows. */
+  .crossings {
+    display: grid;
+    grid-template-columns: repeat(auto-fit, 7.25rem);
+    grid-auto-rows: 2rem;
+    order: 2;
+    justify-content: center;
+    padding: 0 0.75rem 1rem;
+    white-space: nowrap;
+  }
+
+  .tally { margin: 0; text-align: center }
+  .unused { width: auto }
 
   .working {
     position: sticky;
