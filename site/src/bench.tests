@@ -307,3 +307,14 @@ fn is_procession_in_view(tab: BrowserTab) -> Bool {
   members = tab.bounding_boxes(css(".member"))
   members.size == 7 and members.all(member => is_inside(member, scene))
 }
+
+test "on a narrow touch screen, Send holds its picture and label, and a tap on Hint is a hint" {
+  (width, height) = each((320, 568), (360, 740), (375, 667))
+  tab = open_window("1", width, height)
+  hint = tab.bounding_box("Hint")
+  tab.finger_down("Hint", hint.width / 2.0, hint.height / 2.0)
+  tab.finger_up()
+  expect message(tab) == "Hint: it takes 1 change.{warning}"
+  expect is_inside(tab.bounding_box(css(".send svg")), tab.bounding_box("Send the procession"))
+  expect not tab.overflows_horizontally(css("html, .send"))
+}
