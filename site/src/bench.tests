@@ -30,8 +30,9 @@ test "on a phone that's held sideways, the cable keeps its size and place as cro
 
 // Common screens, and the narrowest window of each arrangement in style.css.
 const windows: List<(Int, Int)> = [
-  (320, 568), (640, 360), (641, 360), (667, 375), (844, 390), (768, 1024), (901, 400), (1024, 768),
-  (1061, 600), (641, 900), (1280, 720), (1366, 640), (1920, 1080),
+  (320, 568), (360, 740), (375, 667), (390, 800), (640, 360), (641, 360), (667, 375), (844, 390),
+  (768, 1024), (901, 400), (1024, 768), (1061, 600), (641, 900), (1280, 720), (1366, 640),
+  (1920, 1080),
 ]
 
 fn is_inside(inner: BoundingBox, outer: BoundingBox) -> Bool {
@@ -317,4 +318,84 @@ test "on a narrow touch screen, Send holds its picture and label, and a tap on H
   expect message(tab) == "Hint: it takes 1 change.{warning}"
   expect is_inside(tab.bounding_box(css(".send svg")), tab.bounding_box("Send the procession"))
   expect not tab.overflows_horizontally(css("html, .send"))
+}
+
+// Checks that each control that matches is in the window, holds its label and takes its own
+// presses.
+fn expect_pressable(tab: BrowserTab, controls: [Text], least_size: F64) {
+  for control in controls {
+    expect not tab.overflows_horizontally(control)
+    area = tab.bounding_box(control)
+    expect min(area.width, area.height) >= least_size
+    if tab.is_disabled(control) { continue }
+
+    // This fails if anything else is at that point, or if it can't be scrolled to.
+    for x in [3.0, area.width - 3.0] { tab.point_at(control, x, area.height / 2.0) }
+  }
+}
+
+// A target for each element that matches. They have to share a parent.
+fn each_of(tab: BrowserTab, selector: Str) -> List<Text> {
+  List.filled_by(tab.count(css(selector)), at => css(":nth-child({at + 1} of {selector})"))
+}
+
+fn expect_usable_bars(tab: BrowserTab, has_touch: Bool) {
+  buttons = each_of(tab, ".tools > *")
+    + [".send", ".onward"].map(name => css(name)).filter(button => tab.is_visible(button))
+  expect_pressable(tab, buttons, if has_touch { 44.0 } else { 32.0 })
+  expect not tab.overflows_horizontally(css("html, .message, .working, .tally"))
+
+  // No line of the message or the sum is out of its bar, and no part lies over another.
+  bar = tab.bounding_box(css(".controls"))
+  parts = tab.bounding_boxes(css(".message, .controls button, .onward"))
+  expect parts.all(part => is_inside(part, bar))
+  for at, part in parts { expect not parts[..at].any(other => other.overlaps(part)) }
+  sum = tab.bounding_box(css(if tab.count(css(".tall")) > 0 { ".working" } else { ".details" }))
+  expect tab.bounding_boxes(css(".working > *")).all(term => is_inside(term, sum))
+}
+
+test "in any window, by touch or mouse, each button and message is whole, and gets its presses" {
+  set_time_limit(120s)
+  (at, has_touch) = (each(0..windows.size), each(false, true))
+  (width, height) = windows[at]
+  tab = open_window("12", width, height, has_touch: has_touch)
+  tab.set_frame_rate(2)
+  expect_pressable(tab, each_of(tab, ".stop"), 22.0)
+  expect_pressable(tab, ["Wild gorge", "How to play"], 32.0)
+
+  // This cable has the most tags, and a long message and sum.
+  cross(tab, [(0, 4, 3), (1, 4, 3), (7, 3, 4), (8, 3, 2), (9, 4, 3)])
+  tab.press_in(css("#knot-9-0"), "end")
+  expect working(tab).ends_with("and every cord")
+  expect_pressable(tab, each_of(tab, ".tag"), 32.0)
+  expect_usable_bars(tab, has_touch)
+  tab.press("p")
+  expect_usable_bars(tab, has_touch)
+
+  // A pass adds a button, and the longest kind of hint comes beside it.
+  tab.click("Start over")
+  cross(tab, [(0, 2, 1), (2, 3, 2), (4, 3, 4), (5, 3, 4), (9, 2, 3)])
+  send_and_skip(tab)
+  expect ask(tab).ends_with("can stay.{warning}") and tab.is_visible("Find a new gorge")
+  expect_usable_bars(tab, has_touch)
+
+  // The longest praise comes beside either of the buttons that lead on.
+  tab.click("Remove green over gold after section 10")
+  send_and_skip(tab)
+  expect message(tab).ends_with("The tassel is yours.") and tab.is_visible("Find a new gorge")
+  expect_usable_bars(tab, has_touch)
+  tab.visit("/?bridge=4")
+  tab.click(css(".tag", text: "2–3"))
+  send_and_skip(tab)
+  expect message(tab).ends_with("The tassel is yours.") and tab.is_visible("Next bridge")
+  expect_usable_bars(tab, has_touch)
+
+  tab.click("Wild gorge")
+  wait(1s)
+  expect_pressable(tab, each_of(tab, "[role=menuitem]"), 24.0)
+  tab.press("escape")
+  tab.click("How to play")
+  wait(1s)
+  expect not tab.overflows_horizontally(css("dialog"))
+  expect_pressable(tab, ["Back to the bridge"], if has_touch { 44.0 } else { 32.0 })
 }
