@@ -54,6 +54,8 @@ Where the brief was silent, these were chosen:
   So is the note that a tassel was given up. If the saved text isn't a JSON object at all, the
   journey starts afresh. If it has been edited to name a bridge twice in one table, that table is
   dropped.
+- On a screen up to 440 pixels wide, the main button says just "Send", "Skip", "Next" or "New gorge".
+  A screen reader still gets its whole name.
 - With reduced motion, the cords and gauges jump into place, and the walk is over as soon as it
   begins.
 
@@ -126,6 +128,9 @@ These must always hold:
   takes nothing that another tab won.
 - Nothing that's done to the cable moves its knots, however the page is scrolled. Sending the
   procession does scroll the gorge into view.
+- In every window that's tried, by touch as by mouse, each button and message can be read in full,
+  and a press on a button reaches that button. Only the notice of a failed save may cover them,
+  until it's dismissed.
 - No hint moves the knots, and each can be read in full on a phone. In a 1366×640 window, bridge
   12's numbers are at least 11 pixels, with no scrolling and the procession in view.
 
@@ -227,10 +232,12 @@ Medals, tassels and saved crossings (record.stet):
   and its buttons and keys. The glide and the walk are tested with reduced motion too, and a script
   checks that it turns off every animation in the project's style sheets.
 - That the knots stay where they are, and big enough to press, whatever the page says around them.
-  The largest bridge is tried in thirteen windows, from a small phone's to a desktop's, with the
+  The largest bridge is tried in seventeen windows, from a small phone's to a desktop's, with the
   longest kind of hint too. The size of its numbers is tested at 1366×640. In each window, knots,
   tags and tools are also pressed at random, by mouse and by touch, with the page scrolled.
-- That marks can be seen, hide no number and move no knot or tag, in the same thirteen windows, and
+- That each button holds its label and gets its own presses, and that the longest messages fit, in
+  the same seventeen windows, by mouse and by touch.
+- That marks can be seen, hide no number and move no knot or tag, in the same seventeen windows, and
   that a press goes through them. Their distance from the cords' numbers is also checked on random
   cables of all twelve bridges, once the cords have come to rest.
 

@@ -58,6 +58,7 @@ body { background: var(--cloth) }
 /* The masthead and the details take two rows here, so a short window scrolls before the cable gets tiny. */
 @media (max-width: 1060px) {
   .page { min-height: 46rem }
+  .controls { column-gap: 0.5rem }
   .details { flex-direction: column; justify-content: center; height: 5rem; padding-inline: 0.75rem }
 }
 

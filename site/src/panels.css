@@ -5,6 +5,7 @@
 
 .tools { display: flex; gap: 0.15rem }
 .send { min-width: 12rem }
+.short { display: none }
 
 .crossings { display: flex; flex: none; flex-wrap: wrap; gap: 0.4rem; align-items: center; outline: none }
 .tally { margin-inline-end: 0.35rem; color: var(--faded) }
@@ -21,9 +22,9 @@
 .working { margin: 0; color: var(--faded); font-size: 1rem; text-wrap: balance }
 .working b { padding: 0.05em 0.35em; border-radius: 0.35em; background: var(--dye); color: #1d1411 }
 
-/* Beside all the buttons, a hint can take three lines, which have to fit in the bar. */
+/* Beside all the buttons, a hint or the praise can take three lines, which have to fit in the bar. */
 @media (min-width: 901px) and (max-width: 1200px) {
-  .advice { display: block; font-size: 0.95rem }
+  .advice, .message .glad { display: block; font-size: 0.95rem }
 }
 
 /* With room for two lines, a long message doesn't move the buttons below it. */
@@ -75,4 +76,12 @@
 /* A hint takes three lines here. If the bar shrank after it, a page that's scrolled to its end would move. */
 @media (max-width: 520px) {
   .message { min-height: 3.6em; font-size: 0.95rem }
+}
+
+/* Beside tools that are big enough for a finger, there's only room for a word or two. */
+@media (max-width: 440px) {
+  .send, .onward { gap: 0.25rem; padding-inline: 0 }
+  .onward { font-size: 0.9rem }
+  .full { display: none }
+  .short { display: inline }
 }

@@ -63,6 +63,7 @@ pub view Tool(label: Str, icon: icons.Drawing, ...button) {
 // One button both starts and skips the walk, so that it keeps the focus.
 pub view Send(game: attempt) {
   live is_walking = game.stage == :walking
+  live label = if @is_walking { "Skip the walk" } else { "Send the procession" }
 
   // The second half of a double click would skip the walk that the first half began.
   fn press(click: PointerEvent) {
@@ -73,22 +74,29 @@ pub view Send(game: attempt) {
   <button
     class="send"
     class.primary={game.verdict == :passes and game.stage == :waiting}
+    aria-label={@label}
     on.click={press(event)}
   >
     <Icon name={if @is_walking { icons.fast_forward } else { icons.footprints }}/>
-    if @is_walking { "Skip the walk" } else { "Send the procession" }
+    <Caption full={@label} short={if @is_walking { "Skip" } else { "Send" }}/>
   </button>
+}
+
+// A button's words, which are fewer on a narrow screen. Its aria-label keeps them all.
+view Caption(full: Str, short: Str) {
+  <span class="full">{full}</span>
+  <span class="short">{short}</span>
 }
 
 // The journey's last bridge leads on to the wild gorges.
 pub view Onward(level: Level) {
   if levels.after(level) is some(next) {
-    <a class="button primary onward" href="/?bridge={next.id}">
-      "Next bridge" <Icon name={icons.arrow_right}/>
+    <a class="button primary onward" href="/?bridge={next.id}" aria-label="Next bridge">
+      <Caption full="Next bridge" short="Next"/> <Icon name={icons.arrow_right}/>
     </a>
   } else {
-    <button class="primary onward" on.click={wilds.explore(levels.grade_of(level) else :fearsome)}>
-      "Find a new gorge" <Icon name={icons.arrow_right}/>
+    <button class="primary onward" aria-label="Find a new gorge" on.click={wilds.explore(levels.grade_of(level) else :fearsome)}>
+      <Caption full="Find a new gorge" short="New gorge"/> <Icon name={icons.arrow_right}/>
     </button>
   }
 }
