@@ -399,3 +399,23 @@ test "in any window, by touch or mouse, each button and message is whole, and ge
   expect not tab.overflows_horizontally(css("dialog"))
   expect_pressable(tab, ["Back to the bridge"], if has_touch { 44.0 } else { 32.0 })
 }
+
+test "however a phone is scrolled, nothing slides over the message or the buttons at its foot" {
+  set_time_limit(120s)
+  (width, height) = each((320, 568), (390, 800), (768, 1024))
+  tab = open_window("12", width, height, has_touch: false)
+  tab.set_frame_rate(2)
+  cross(tab, [(0, 4, 3), (1, 4, 3), (7, 3, 4), (8, 3, 2), (9, 4, 3)])
+
+  // A test's press would scroll until its target was clear, so the pointer rests while the page
+  // moves.
+  for part in [".message", ".tools > :last-child", ".send"] {
+    tab.scroll_by(css("html"), 0.0, 5000.0)
+    tab.hover(css(part))
+    for _ in 0..10 {
+      tab.scroll_by(css("html"), 0.0, -20.0)
+      wait(1s)
+      expect tab.count(css("{part}:hover")) == 1
+    }
+  }
+}
