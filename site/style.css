@@ -77,6 +77,7 @@ body { background: var(--cloth) }
   .controls {
     position: sticky;
     bottom: 0;
+    z-index: 1;
     order: 3;
     height: auto;
     min-height: 3.6rem;
