@@ -95,7 +95,11 @@ pub view Onward(level: Level) {
       <Caption full="Next bridge" short="Next"/> <Icon name={icons.arrow_right}/>
     </a>
   } else {
-    <button class="primary onward" aria-label="Find a new gorge" on.click={wilds.explore(levels.grade_of(level) else :fearsome)}>
+    <button
+      class="primary onward"
+      aria-label="Find a new gorge"
+      on.click={wilds.explore(levels.grade_of(level) else :fearsome)}
+    >
       <Caption full="Find a new gorge" short="New gorge"/> <Icon name={icons.arrow_right}/>
     </button>
   }

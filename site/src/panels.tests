@@ -1,6 +1,6 @@
-import test_tabs { css }
+import test_tabs { css, wait }
 import ./reading {
-  ask, follow_hints, message, open_bridge, send_and_skip, strengths, tags, working,
+  ask, follow_hints, message, open_bridge, open_window, send_and_skip, strengths, tags, working,
 }
 
 with test_tabs
@@ -99,6 +99,25 @@ test "the sum is written out for the first weak section, or for the one that's p
   expect working(tab) == "Section 5: 4×2 + 4 + 3×2 = 18, and it needs 14"
   tab.hover("Undo")
   expect working(tab).starts_with("Section 6:")
+}
+
+test "on a phone, the sum goes to the section where the llama stops, until another is tapped" {
+  tab = open_window("12", 390, 800)
+  tab.set_frame_rate(2)
+  tab.tap(css(".ordinal", text: "9"))
+  tab.tap("Send the procession")
+  wait(10s)
+  expect working(tab) == "Section 2: 5×2 + 3 + 2 + 1 + 1×2 = 18, and it needs 19"
+  tab.tap(css(".ordinal", text: "9"))
+  expect working(tab).starts_with("Section 9:")
+}
+
+test "after the arrows, the sum goes to where the llama stops, whether or not it's watched" {
+  tab = open_bridge("3")
+  tab.focus(css("#knot-0-0"))
+  for key in ["right", "left", "p"] { tab.press(key) }
+  if each(false, true) { tab.click("Skip the walk") } else { wait(10s) }
+  expect working(tab) == "Section 4: 1×2 + 3 + 3×2 = 11, and it needs 15"
 }
 
 test "the message counts weak sections apart from cords that fall short" {
