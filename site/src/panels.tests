@@ -1,4 +1,5 @@
-import test_tabs { css, wait }
+import random
+import test_tabs { BrowserTab, css, wait }
 import ./reading {
   ask, follow_hints, message, open_bridge, open_window, send_and_skip, strengths, tags, working,
 }
@@ -118,6 +119,45 @@ test "after the arrows, the sum goes to where the llama stops, whether or not it
   for key in ["right", "left", "p"] { tab.press(key) }
   if each(false, true) { tab.click("Skip the walk") } else { wait(10s) }
   expect working(tab) == "Section 4: 1×2 + 3 + 3×2 = 11, and it needs 15"
+}
+
+type Choosing = pointing | clicking | arrows
+
+// Chooses any section but the first, and checks that its sum is written out.
+fn choose(tab: BrowserTab, way: Choosing, number: Int) {
+  match way {
+    :pointing => tab.hover(css(".ordinal", text: "{number}"))
+    :clicking => tab.click(css(".ordinal", text: "{number}"))
+    :arrows => {
+      tab.focus(css("#knot-{number - 1}-0"))
+      tab.press(if tab.count(css(".tall")) > 0 { "up" } else { "left" })
+    }
+  }
+
+  expect working(tab).starts_with("Section {number}:")
+}
+
+type Ending = watched | skipped | reduced_motion
+
+test "whatever was chosen, a failed walk ends on its section's sum, and any can be chosen again" {
+  set_time_limit(120s)
+  (way, ending, width) = (each(Choosing.all), each(Ending.all), each(390, 1280))
+  var rng = random.new(width + 3 * Int(way) + Int(ending))
+  tab = open_window("{rng.between(5, 12)}", width, 800, has_touch: false)
+  tab.set_frame_rate(2)
+  tab.set_reduced_motion(ending == :reduced_motion)
+  for _ in 0..3 {
+    number = rng.between(2, tab.count(css(".ordinal")) - 1)
+    choose(tab, way, number)
+    tab.press("p")
+    if ending != :reduced_motion and rng.chance(0.5) { choose(tab, way, number) }
+    if ending == :skipped { tab.press_in("Skip the walk", "enter") }
+    wait(10s)
+    stop = tab.texts(css(".marked .ordinal")).join("")
+    expect message(tab).starts_with("The llama stops at section {stop}:")
+    expect working(tab).starts_with("Section {stop}:")
+    choose(tab, way, number)
+  }
 }
 
 test "the message counts weak sections apart from cords that fall short" {
