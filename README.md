@@ -45,6 +45,8 @@ Where the brief was silent, these were chosen:
 - A pass counts once the procession sets out. Any change to the cable calls the procession back.
 - The arrow keys write out the sum for the section beyond the knot that they come to. Going back
   from the first knot gives the first section's.
+- When a walk stops at a weak section, the written sum changes to that section's. Pointing, tapping
+  or the arrows can then choose another.
 - A bridge's gold medal is for a pass with the fewest crossings, and a worse pass takes nothing
   away.
 - A wild gorge's address always gives the same cords, loads and allowance.

@@ -138,6 +138,7 @@ pub helper attempt(level: Level, on.set_out) {
     @was_refused = false
     @walked = 1.0
     @trial.finish()
+    if @marked is not none { @pointed_at = none }
   }
 
   task walk {

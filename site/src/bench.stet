@@ -66,13 +66,15 @@ view Column(layout: Layout, at: Int, section: Section, game: attempt) {
   live is_marked = game.marked == at
   live along = (layout.section_start(at) + 1.5, layout.section_start(at + 1) - 1.5)
 
+  // Sending scrolls the page under a resting pointer, so after a failure it has to move to choose.
   <g
     class="column"
     class.weak={not section.holds()}
     class.marked={@is_marked}
     class.inspected={game.inspected == at}
     role="presentation"
-    on.pointerenter={game.inspect(at)}
+    on.pointerenter={if game.marked is none { game.inspect(at) }}
+    on.pointermove={game.inspect(at)}
     on.click={game.inspect(at)}
   >
     <Box class="ground" area={layout.area(@along, (2.0, layout.breadth() - 2.0))} rx="9"/>
