@@ -11,18 +11,12 @@ that can stay. There's undo, it can be played by keyboard or on a phone, and the
 crossings, medals and tassels.
 
 It's written in Stet, whose pages are experimental. It has only been tried in Chromium.
+High-contrast themes and very large text aren't catered for.
 
     stet run --watch    # serves it at http://127.0.0.1:8080, and needs Node 22.15 or later
     stet prove          # proves the claims
     stet test           # runs the tests, some of which need Chromium
     stet release        # writes the site to site/dist
-
-## Open question
-
-Should a first hint mark the crossings while the tassel is still to be earned? The marks would show
-where to make a change, and nobody may earn a tassel after being shown a place. So for now they wait
-for the second ask, unless they're all ticks. To show them sooner, either that rule has to be eased,
-or a first hint has to cost the tassel.
 
 ## The rules
 
