@@ -163,6 +163,19 @@ test "a late save that another tab's overwrites at the same moment is made again
   expect tags(tab) == ["2–3"]
 }
 
+test "a tab with unsaved work doesn't write as it hears another, whose save may be half done" {
+  tab = open_bridge("4")
+  tab.set_storage_full(true)
+  expect win_fourth(tab)
+  tab.set_storage_full(false)
+  tab.store(:local, "grass-cable", `{"bests":{"1":1}}`)
+  expect medals(tab) == ([], ["1", "4"])
+  expect tab.stored(:local, "grass-cable") == `{"bests":{"1":1}}`
+  wait(5s)
+  tab.reload()
+  expect medals(tab) == ([], ["1", "4"])
+}
+
 test "crossings that another tab puts back just after a late save stay put back" {
   (tab, other) = (open_bridge("1"), open_bridge("1"))
   tab.click(css("#knot-3-0"))
