@@ -106,7 +106,8 @@ When a save fails, as it does with the storage full:
   tabs have saved.
 - The better medal stands, and a tassel that either has earned stays earned, even if the other gave
   it up. If both changed one bridge's crossings, the saved ones stand, and both tabs show them.
-- If two tabs' late saves collide, the one that was overwritten is made again.
+- A browser has no lock on its storage, so of two saves within a few milliseconds, one can be lost.
+  A late save that's overwritten like that is made again.
 - What's unsaved when a tab is reloaded or closed is forgotten, and no other tab knows of it until
   it's saved. So until then, a tassel that was given up can still be earned in another tab.
 

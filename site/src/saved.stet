@@ -8,9 +8,9 @@ import ./trial { Hint }
 const storage_key = "grass-cable"
 
 live slot = storage.slot(storage_key, Record(), from_text: Record.read)
-live other_tabs = storage.watch(storage_key, on.outside_change: try_again())
+live other_tabs = storage.watch(storage_key, on.outside_change: catch_up())
 
-// A record that isn't known to be saved, and what the storage held before the last try.
+// A record that isn't known to be saved, and what the storage held when it was last read.
 data Backlog { record: Record, stored: Record }
 
 var backlog: Backlog? = none
@@ -27,7 +27,6 @@ pub fn note_hint(level: Level, seen: Cable, hint: Hint) -> Bool {
   change(it => it.note_hint(level, seen, hint))
 }
 
-// It saves just once, since another tab may answer the first of two saves and overwrite the second.
 fn change<R: Owned>(make_change: pure fn(edit Record) -> R) -> R {
   catch_up()
   if @backlog is some(backlog) {
@@ -46,19 +45,16 @@ fn change<R: Owned>(make_change: pure fn(edit Record) -> R) -> R {
   answer
 }
 
-// Nothing tells a page that there's room again.
+// Nothing tells a page that there's room again. Hearing another tab is no time to try, since the
+// rest of its save may be on the way, and would be overwritten.
 task keep_trying {
   run while @backlog is not none
 
   loop {
     await sleep(1s)
-    try_again()
+    catch_up()
+    if @backlog is some(backlog) { @slot.set(backlog.record) }
   }
-}
-
-fn try_again() {
-  catch_up()
-  if @backlog is some(backlog) { @slot.set(backlog.record) }
 }
 
 // Once its save has failed, a slot takes in no other tab's work, and won't change what one has

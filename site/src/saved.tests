@@ -106,6 +106,7 @@ test "if two tabs changed one bridge, both show the saved crossings, and the uns
   tab.set_storage_full(false)
   other = open_bridge("4")
   other.click(css(".tag", text: "5–6"))
+  wait(5s)
   for shown in [tab, other] {
     expect tags(shown) == ["2–3", "3–4"] and medals(shown) == ([], ["4"])
   }
@@ -222,7 +223,7 @@ fn play(tab: BrowserTab, level: Level, edit work: Work, edit rng: random.Rng) ->
       true
     }
     else => {
-      // A second ask shows a place, even if another tab's late save then changes the cable.
+      // A second ask shows a place.
       tab.press("h")
       if message(tab).starts_with("Hint") and work.tassel is none { work.tassel = :given_up }
       tab.press("h")
