@@ -50,8 +50,8 @@ Where the brief was silent, these were chosen:
   So is the note that a tassel was given up. If the saved text isn't a JSON object at all, the
   journey starts afresh. If it has been edited to name a bridge twice in one table, that table is
   dropped.
-- On a screen up to 440 pixels wide, the main button says just "Send", "Skip", "Next" or "New gorge".
-  A screen reader still gets its whole name.
+- On a screen up to 440 pixels wide, the main button says just "Send", "Skip", "Next" or
+  "New gorge". A screen reader still gets its whole name.
 - With reduced motion, the cords and gauges jump into place, and the walk is over as soon as it
   begins.
 
@@ -138,8 +138,8 @@ These rules hold for every bridge and every set of crossings. Three things are l
 - **The screen.** That the page gives the rules the right values, and draws their answers, is only
   tested.
 - **Saving.** The proofs are about the record that one tab holds, and how it's joined with another.
-  That it reaches the browser's storage and other tabs is only tested. What's in storage is believed,
-  even if someone wrote it by hand.
+  That it reaches the browser's storage and other tabs is only tested. What's in storage is
+  believed, even if someone wrote it by hand.
 - **Finishing.** A proof says that an answer is right, and not that one always comes.
 
 The cable (route.stet, survey.stet, cable.stet):
@@ -223,8 +223,8 @@ Medals, tassels and saved crossings (record.stet):
 - Reading a record that's partly damaged, and which bridge the page opens at. Two tabs are played in
   turn on one bridge, beside the model.
 - That work is saved within five seconds of there being room. Two tabs are played at random with the
-  storage full, and a third may save before they do (saved.tests). One test overwrites a
-  late save as soon as it's made.
+  storage full, and a third may save before they do (saved.tests). One test overwrites a late save
+  as soon as it's made.
 - All that the page draws and says, such as the cords, the gauges, the written sum and the praise,
   and its buttons and keys. The glide and the walk are tested with reduced motion too, and a script
   checks that it turns off every animation in the project's style sheets.

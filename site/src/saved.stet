@@ -8,7 +8,7 @@ import ./trial { Hint }
 const storage_key = "grass-cable"
 
 live slot = storage.slot(storage_key, Record(), from_text: Record.read)
-live other_tabs = storage.watch(storage_key, on.outside_change: catch_up())
+live other_tabs = storage.watch(storage_key, on.outside_change: hear_other_tab())
 
 // A record that isn't known to be saved, and what the storage held when it was last read.
 data Backlog { record: Record, stored: Record }
@@ -57,6 +57,11 @@ task keep_trying {
   }
 }
 
+// This may be news of another key, which is too soon to say that a try wasn't overwritten.
+fn hear_other_tab() {
+  if @backlog is some(backlog) and read_storage() != backlog.record { catch_up() }
+}
+
 // Once its save has failed, a slot takes in no other tab's work, and won't change what one has
 // saved. So the two are joined here.
 fn catch_up() {
@@ -66,8 +71,7 @@ fn catch_up() {
   joined.take_in(stored, earlier)
 
   // Two tabs that wait for room can write at the same moment, and the browser keeps only one. So a
-  // try only counts once it's found in the storage, even if a press elsewhere has since followed
-  // it.
+  // try only counts once it's found in the storage, perhaps with one more press from elsewhere.
   if not @slot.has_failed and (joined == stored or stored.is_within_a_press_of(mine)) {
     @slot.read_again()
     @backlog = none

@@ -155,6 +155,9 @@ test "a late save that another tab's overwrites at the same moment is made again
   has_won = each(false, true)
   if has_won { expect win_fourth(tab) } else { tab.click(css(".tag", text: "2–3")) }
   let_save(tab)
+
+  // The tab may hear of some other key first, while the storage still has its own save.
+  tab.store(:local, "grass-cable.unread", "torn")
   elsewhere = `{"drafts":{"1":[null,{"upper":0,"under":1},null,null]}}`
   tab.store(:local, "grass-cable", elsewhere, is_heard: each(false, true))
   wait(3s)
