@@ -1,5 +1,5 @@
 import test_tabs { css, open_blank_tab }
-import ./reading { message, open_bridge, tags, strengths, units, weak_sections }
+import ./reading { message, open_bridge, open_window, tags, strengths, units, weak_sections }
 
 with test_tabs
 
@@ -74,4 +74,22 @@ test "a gauge's bar reaches its notch, at 44, when the section just meets its lo
 test "no run of presses and reloads breaks the page" {
   set_time_limit(120s)
   open_bridge(each("1", "4")).run_random_steps(60)
+}
+
+test "in a narrow window the cable runs down, with the sum above it and the buttons at the foot" {
+  (width, height) = each((640, 360), (900, 1000))
+  tab = open_window("12", width, height, has_touch: false)
+  (cable, bar) = (tab.bounding_box(css(".bench")), tab.bounding_box(css(".controls")))
+  sum = tab.bounding_box(css(".working"))
+  expect tab.count(css(".bench.tall")) == 1 and cable.height > cable.width
+  expect sum.y + sum.height <= cable.y and (bar.y + bar.height).round() == F64(height)
+}
+
+test "in any other window the cable runs across, with the buttons above it and the sum below" {
+  (width, height) = each((641, 360), (900, 899), (901, 1000))
+  tab = open_window("12", width, height, has_touch: false)
+  (cable, bar) = (tab.bounding_box(css(".bench")), tab.bounding_box(css(".controls")))
+  sum = tab.bounding_box(css(".working"))
+  expect tab.count(css(".bench.tall")) == 0 and cable.width > cable.height
+  expect bar.y + bar.height <= cable.y and cable.y + cable.height <= sum.y
 }

@@ -1,5 +1,5 @@
-import test_tabs { css, open_tab }
-import ./reading { medals, message, open_bridge, send_and_skip, tags }
+import test_tabs { css, open_blank_tab, open_tab, wait }
+import ./reading { medals, message, open_bridge, send_and_skip, tags, tassels }
 
 with test_tabs
 
@@ -144,4 +144,20 @@ test "a pass is added to what another tab has just saved, even before this one h
   expect message(tab).starts_with("Everyone is across, on 2 crossings!")
   tab.reload()
   expect medals(tab) == (["2"], ["1"])
+}
+
+test "a table that names a bridge twice is dropped, and the other tables are kept" {
+  tab = open_blank_tab()
+  tab.store(
+    :local,
+    "grass-cable",
+    `{"bests":{"1":1,"2":1,"1":2},"tassels":{"3":"given_up"},"drafts":{"3":[null,null,{"upper":1,"under":0},null,null]}}`,
+  )
+  tab.visit("/?bridge=3")
+  tab.set_frame_rate(2)
+  expect medals(tab) == ([], []) and tags(tab) == ["3–4"]
+  tab.click("Send the procession")
+  wait(10s)
+  expect message(tab) == "Everyone is across, on 1 crossing! Nobody could use fewer."
+  expect tassels(tab).is_empty()
 }

@@ -1,7 +1,8 @@
 import random
 import test_tabs { BrowserTab, css, wait }
 import ./reading {
-  ask, follow_hints, message, open_bridge, open_window, send_and_skip, strengths, tags, working,
+  ask, follow_hints, message, open_bridge, open_window, put, send_and_skip, strengths, tags,
+  working,
 }
 
 with test_tabs
@@ -180,4 +181,36 @@ test "redo clears the mark of a failed walk, and is saved" {
   expect message(tab) == "Every section holds, and every cord reaches."
   tab.reload()
   expect tags(tab) == ["1–2"]
+}
+
+test "a walk that passes leaves the sum on the section that was chosen" {
+  tab = open_window("3", 1280, 800, has_touch: false)
+  tab.set_frame_rate(2)
+  put(tab, "gold", "red", 3)
+  tab.hover(css("h1"))
+  expect tab.is_focused("Crossed gold over red after section 3")
+  for key in ["right", "p"] { tab.press(key) }
+  wait(10s)
+  expect message(tab).starts_with("Everyone is across")
+  expect working(tab) == "Section 5: 4×2 + 3 + 3×2 = 17, and it needs 14"
+  for key in ["left", "backspace"] { tab.press(key) }
+  expect tags(tab).is_empty() and message(tab) == "1 section is too weak."
+}
+
+// What the main button reads, and what a screen reader calls it.
+fn main_button(tab: BrowserTab, selector: Str) -> (Text, Text) {
+  (tab.texts(css(selector)).join(""), tab.name_of(css(selector)))
+}
+
+test "up to 440 pixels wide, the main button has a short label, and keeps its whole name" {
+  tab = open_window("1", 440, 800)
+  tab.set_frame_rate(2)
+  expect main_button(tab, ".send") == ("Send", "Send the procession")
+  tab.tap("Cross red and gold after section 1")
+  tab.tap("Send the procession")
+  expect main_button(tab, ".send") == ("Skip", "Skip the walk")
+  wait(10s)
+  expect main_button(tab, ".onward") == ("Next", "Next bridge") and not tab.is_visible(css(".send"))
+  tab.resize(441, 800)
+  expect main_button(tab, ".onward") == ("Next bridge", "Next bridge")
 }

@@ -142,6 +142,46 @@ test "a win is saved with no press once there's room, and its dismissed notice s
   expect tags(tab) == ["3–4", "5–6"] and honors(tab) == ["Gold", "Tassel"]
 }
 
+test "a tassel that one tab earns with the storage full stands, though another gave it up" {
+  (tab, other) = (open_bridge("4"), open_bridge("4"))
+  for shown in [tab, other] { shown.set_frame_rate(2) }
+  tab.set_storage_full(true)
+  _ = ask(tab, times: 2)
+  other.click("Remove red over gold after section 2")
+  other.click("Send the procession")
+  wait(10s)
+  expect message(other).ends_with("The tassel is yours.")
+  tab.set_storage_full(false)
+  wait(5s)
+  for shown in [tab, other] {
+    expect tags(shown) == ["3–4", "5–6"] and honors(shown) == ["Gold", "Tassel"]
+  }
+
+  for shown in [tab, other] {
+    shown.reload()
+    expect tags(shown) == ["3–4", "5–6"] and honors(shown) == ["Gold", "Tassel"]
+  }
+}
+
+test "a worse pass that's saved late takes nothing from a gold that another tab has just saved" {
+  tab = open_bridge("1")
+  tab.set_frame_rate(2)
+  tab.set_storage_full(true)
+  for joint in [0, 3] { tab.click(css("#knot-{joint}-0")) }
+  tab.click("Send the procession")
+  wait(10s)
+  expect message(tab) == "Everyone is across, on 2 crossings! It can be done with 1."
+  tab.set_storage_full(false)
+  other = open_bridge("1")
+  other.set_frame_rate(2)
+  other.click("Cross red and gold after section 2")
+  other.click("Send the procession")
+  wait(5s)
+  for shown in [tab, other] {
+    expect tags(shown) == ["2–3"] and honors(shown) == ["Gold", "Tassel"]
+  }
+}
+
 // Makes room, and waits for just as long as it takes the tab to save.
 fn let_save(tab: BrowserTab) {
   before = tab.stored(:local, "grass-cable")

@@ -1,8 +1,8 @@
 // Hints, as the page gives them.
 import test_tabs { css, role, wait }
 import ./reading {
-  ask, follow_hints, honors, lit_knots, medals, message, open_bridge, put, send_and_skip, tags,
-  warning,
+  ask, follow_hints, honors, lit_knots, marks, medals, message, open_bridge, put, send_and_skip,
+  tags, warning,
 }
 
 with test_tabs
@@ -121,4 +121,15 @@ test "a hint goes when a medal from another tab changes the aim" {
   tab.store(:local, "grass-cable", `{"bests":{"3":2}}`)
   expect message(tab) == "1 section is too weak."
   expect ask(tab) == "Hint for gold: it takes 1 change.{warning}"
+}
+
+test "a move that's worked out again after its first press may go to another knot" {
+  tab = open_bridge("6")
+  put(tab, "blue", "green", 1)
+  expect ask(tab, times: 3) == "Hint: remove the crossing after section 1."
+  tab.click(css(".beacon"))
+  expect tab.is_visible("Crossed green over blue after section 1, can stay")
+  expect marks(tab) == ([1], [])
+  expect message(tab) == "Hint: put blue over green after section 2." and lit_knots(tab) == 1
+  expect tab.name_of(css(".knot:has(.beacon)")) == "Cross green and blue after section 2"
 }

@@ -56,3 +56,11 @@ test "the journey's last bridge leads to a fearsome gorge" {
   tab.click("Find a new gorge")
   expect tab.address().contains("bridge=fearsome-")
 }
+
+test "a gorge's number may have zeros in front, and is still the same gorge" {
+  tab = open_bridge("gentle-007")
+  expect tab.title() == "Gentle Gorge 7 · Twist the Grass Cable"
+  tab.click("Cross red and gold after section 1")
+  tab.visit("/?bridge=gentle-7")
+  expect tab.is_visible("Crossed red over gold after section 1")
+}
