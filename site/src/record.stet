@@ -13,9 +13,9 @@ pub Tassel is Json
 
 // Each is by the level's id. A best is the fewest crossings that have carried the procession.
 pub type Record {
-  drafts: Map<Text, Plan> = Map(),
-  bests: Map<Text, Int> = Map(),
-  tassels: Map<Text, Tassel> = Map(),
+  pub readonly drafts: Map<Text, Plan> = Map(),
+  pub readonly bests: Map<Text, Int> = Map(),
+  pub readonly tassels: Map<Text, Tassel> = Map(),
 }
   // No best is ever lost or made worse, and only a trial changes one, in this tab or another.
   claim every method {
@@ -178,14 +178,6 @@ pub fn Record.take_in(edit self, saved: Record, earlier: Record) {
   for id, tassel in saved.tassels {
     if @tassels.get(id) != :earned { @tassels[id] = tassel }
   }
-}
-
-// Whether it has all that the other has, but for one bridge's crossings at most.
-pub fn Record.is_within_a_press_of(self, other: Record) -> Bool {
-  @bests == other.bests
-    and @tassels == other.tassels
-    and other.drafts.all((id, _) => @drafts.has(id))
-    and @drafts.count((id, plan) => other.drafts.get(id) != plan) <= 1
 }
 
 pub fn Record.tassel(self, level: Level) -> Tassel? { @tassels.get(level.id) }

@@ -1,5 +1,6 @@
 // The player's record, which the browser keeps.
 import storage
+import ./backlog { Backlog }
 import ./cable { Cable }
 import ./levels { Level }
 import ./record { Record }
@@ -10,12 +11,21 @@ const storage_key = "grass-cable"
 live slot = storage.slot(storage_key, Record(), from_text: Record.read)
 live other_tabs = storage.watch(storage_key, on.outside_change: hear_other_tab())
 
-// A record that isn't known to be saved, and what the storage held when it was last read.
-data Backlog { record: Record, stored: Record }
+// A save that fails leaves the record waiting for room. A later write that succeeds doesn't count
+// until it's found in the storage, since two tabs that wait for room can write at the same moment,
+// and the browser keeps only one.
+type State = saved | waiting_for_room(Backlog) | written(Backlog)
 
-var backlog: Backlog? = none
+var state = State.saved
 
-pub live record = @backlog?.record else @slot.value
+fn State.backlog(self) -> read Backlog? {
+  match self {
+    :saved => none
+    :waiting_for_room(backlog) | :written(backlog) => backlog
+  }
+}
+
+pub live record = @state.backlog()?.record else @slot.value
 
 pub fn keep_draft(level: Level, seen: Cable, changed: Cable) -> Bool {
   change(it => it.keep_draft(level, seen, changed))
@@ -29,55 +39,63 @@ pub fn note_hint(level: Level, seen: Cable, hint: Hint) -> Bool {
 
 fn change<R: Owned>(make_change: pure fn(edit Record) -> R) -> R {
   catch_up()
-  if @backlog is some(backlog) {
-    var changed = copy backlog.record
-    answer = make_change(edit changed)
-    @slot.set(changed)
-    @backlog = Backlog { ..backlog, record: changed }
-    return answer
-  }
+  var backlog = copy @state.backlog() else return change_saved(make_change)
+  answer = make_change(edit backlog.record)
+  write(backlog)
+  answer
+}
 
+// While all is saved, the slot itself makes each change to the newest record in the storage.
+fn change_saved<R: Owned>(make_change: pure fn(edit Record) -> R) -> R {
   answer = @slot.change(make_change)
   if @slot.has_failed {
-    @backlog = Backlog { record: @slot.value, stored: read_storage() }
+    @state = :waiting_for_room(Backlog { record: @slot.value, stored: read_storage() })
   }
 
   answer
 }
 
-// Nothing tells a page that there's room again. Hearing another tab is no time to try, since the
-// rest of its save may be on the way, and would be overwritten.
+// This replaces whatever the storage has, so catch up first.
+fn write(take backlog: Backlog) {
+  @slot.set(backlog.record)
+  @state = if @slot.has_failed { :waiting_for_room(backlog) } else { :written(backlog) }
+}
+
+// Moves the state on by what the storage holds now. After a failed save, the slot no longer takes
+// in other tabs' work by itself.
+fn catch_up() {
+  match @state {
+    :saved => return
+    :waiting_for_room(backlog) => @state = :waiting_for_room(backlog.joined_with(read_storage()))
+    :written(backlog) => {
+      stored = read_storage()
+      if backlog.is_found_in(stored) {
+        @slot.read_again()
+        @state = :saved
+      } else {
+        @state = :written(backlog.joined_with(stored))
+      }
+    }
+  }
+}
+
+// Nothing tells a page that there's room again, so it tries each second.
 task keep_trying {
-  run while @backlog is not none
+  run while @state is not :saved
 
   loop {
     await sleep(1s)
     catch_up()
-    if @backlog is some(backlog) { @slot.set(backlog.record) }
+    if @state.backlog() is some(backlog) { write(backlog) }
   }
 }
 
-// This may be news of another key, which is too soon to say that a try wasn't overwritten.
+// Just before a slot saves, it writes another key that starts with ours, and the watch hears that
+// too. So the other tab's record may still be on its way. A write from here could overwrite it, and
+// finding this tab's own write in the storage wouldn't show that it's going to last.
 fn hear_other_tab() {
-  if @backlog is some(backlog) and read_storage() != backlog.record { catch_up() }
-}
-
-// Once its save has failed, a slot takes in no other tab's work, and won't change what one has
-// saved. So the two are joined here.
-fn catch_up() {
-  Backlog { record: mine, stored: earlier } = @backlog else return
-  stored = read_storage()
-  var joined = copy mine
-  joined.take_in(stored, earlier)
-
-  // Two tabs that wait for room can write at the same moment, and the browser keeps only one. So a
-  // try only counts once it's found in the storage, perhaps with one more press from elsewhere.
-  if not @slot.has_failed and (joined == stored or stored.is_within_a_press_of(mine)) {
-    @slot.read_again()
-    @backlog = none
-  } else {
-    @backlog = Backlog { record: joined, stored }
-  }
+  backlog = @state.backlog() else return
+  if read_storage() != backlog.record { catch_up() }
 }
 
 fn read_storage() -> Record {
