@@ -54,7 +54,7 @@ view Game(level: Level) {
       <div class="bench-frame"><Bench game={@game}/></div>
       <div class="bar details">
         <panels.Crossings game={@game}/>
-        <panels.Working cable={@game.cable} at={@game.inspected}/>
+        <panels.Working cable={@game.cable} at={@game.written_sum.section}/>
       </div>
     </main>
     <tooltips.Tooltips/>

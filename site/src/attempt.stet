@@ -5,6 +5,7 @@ import ./levels { Level }
 import ./motion
 import ./route { Crossing }
 import ./saved
+import ./sum { sum }
 import ./terrain
 import ./trial { Hint, Trial }
 
@@ -20,9 +21,6 @@ pub helper attempt(level: Level, on.set_out) {
   // The part of its walk that the procession has done, from 0 to 1.
   pub var walked = 0.0
 
-  // The section that the pointer or the focus is on.
-  var pointed_at: Size? = none
-
   pub live fewest = level.fewest
   pub live tassel = saved.record.tassel(level)
   pub live cable = @trial.cable
@@ -36,12 +34,7 @@ pub helper attempt(level: Level, on.set_out) {
   pub live can_redo = @history.can_redo()
   pub live can_hint = @stage != :walking and not level.is_met_by(@aim, @cable)
   pub live is_untouched = @cable == level.start
-
-  // The section whose sum is written out, which is the first weak one unless another is chosen.
-  pub live inspected: Size =
-    @pointed_at else (if @verdict is :fails_at(section) { section } else { 0 })
-
-  pub fn inspect(section: Size?) { @pointed_at = section }
+  pub live written_sum = sum(@verdict, @marked is not none)
 
   pub fn twist(joint: Size, gap: Size) { set(joint, next_twist(@cable.plan[joint], gap)) }
 
@@ -134,11 +127,11 @@ pub helper attempt(level: Level, on.set_out) {
     on.set_out()
   }
 
-  pub fn skip() {
+  pub fn end_walk() {
     @was_refused = false
     @walked = 1.0
     @trial.finish()
-    if @marked is not none { @pointed_at = none }
+    @written_sum.walk_ended()
   }
 
   task walk {
@@ -149,6 +142,6 @@ pub helper attempt(level: Level, on.set_out) {
       await motion.play(time, part => @walked = part)
     }
 
-    skip()
+    end_walk()
   }
 }

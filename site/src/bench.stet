@@ -38,7 +38,7 @@ pub view Bench(game: attempt) {
     viewBox="0 0 {@size.x} {@size.y}"
     role="group"
     aria-label="The cable"
-    on.pointerleave={game.inspect(none)}
+    on.pointerleave={game.written_sum.pointer_left()}
   >
     for at, section in @sections key at {
       <Column layout={@layout} at={at} section={section} game={game}/>
@@ -66,16 +66,15 @@ view Column(layout: Layout, at: Int, section: Section, game: attempt) {
   live is_marked = game.marked == at
   live along = (layout.section_start(at) + 1.5, layout.section_start(at + 1) - 1.5)
 
-  // Sending scrolls the page under a resting pointer, so after a failure it has to move to choose.
   <g
     class="column"
     class.weak={not section.holds()}
     class.marked={@is_marked}
-    class.inspected={game.inspected == at}
+    class.summed={game.written_sum.section == at}
     role="presentation"
-    on.pointerenter={if game.marked is none { game.inspect(at) }}
-    on.pointermove={game.inspect(at)}
-    on.click={game.inspect(at)}
+    on.pointerenter={game.written_sum.pointer_entered(at)}
+    on.pointermove={game.written_sum.choose(at)}
+    on.click={game.written_sum.choose(at)}
   >
     <Box class="ground" area={layout.area(@along, (2.0, layout.breadth() - 2.0))} rx="9"/>
     <g transform="translate({layout.point(layout.section_middle(at), 16.0).written()})">

@@ -17,7 +17,7 @@ pub view Knots(game: attempt, layout: Layout) {
       Window.focus(knot_id(next, gap))
 
       // The sum is for the section beyond the knot, so the first section is one more step back.
-      game.inspect(if joint == 0 and move == :previous { 0 } else { next + 1 })
+      game.written_sum.choose(if joint == 0 and move == :previous { 0 } else { next + 1 })
     } else if list_keys.move_for(key.key, across) is some(move) {
       Window.focus(knot_id(joint, step(move, gap, layout.lanes - 1)))
     } else {

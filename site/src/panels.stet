@@ -68,7 +68,7 @@ pub view Send(game: attempt) {
   // The second half of a double click would skip the walk that the first half began.
   fn press(click: PointerEvent) {
     if click.click_count > 1 { return }
-    if @is_walking { game.skip() } else { game.send() }
+    if @is_walking { game.end_walk() } else { game.send() }
   }
 
   <button
