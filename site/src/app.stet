@@ -28,7 +28,7 @@ view Game(level: Level) {
   fn obey(order: Order, is_held: Bool) {
     match order {
       :send => @game.send()
-      :hint => if not is_held { @game.give_hint() }
+      :hint => if not is_held { @game.ask_for_hint() }
       :undo => @game.take_back()
       :redo => @game.redo()
       :help => help.open()

@@ -7,7 +7,7 @@ import ./route { Crossing }
 import ./saved
 import ./sum { sum }
 import ./terrain
-import ./trial { Hint, Trial }
+import ./trial { Trial }
 
 pub helper attempt(level: Level, on.set_out) {
   live draft = saved.record.draft_for(level)
@@ -46,57 +46,44 @@ pub helper attempt(level: Level, on.set_out) {
       return
     }
 
-    // A move can take two presses to follow, so it's worked out again between them.
-    earlier = @hint
-    change_to(changed)
-    Hint { degree: :move, way, .. } = earlier else return
-    if way.next.joint != joint or way.next.crossing == crossing { return }
-    var hinted = copy @trial
-    hinted.give_hint(@aim, :move)
-    show_hint(hinted)
+    is_halfway = @hint is some(hint) and hint.is_half_followed_by(joint, crossing)
+    change_with_undo(changed)
+    if is_halfway { renew_move() }
   }
 
-  pub fn start_over() { change_to(level.start) }
+  pub fn start_over() { change_with_undo(level.start) }
 
   pub fn take_back() {
     var earlier = copy @cable
-    if @history.undo(edit earlier) { put_up(earlier) }
+    if @history.undo(edit earlier) { save_and_show(earlier) }
   }
 
   pub fn redo() {
     var later = copy @cable
-    if @history.redo(edit later) { put_up(later) }
+    if @history.redo(edit later) { save_and_show(later) }
   }
 
-  pub fn give_hint() {
-    var hinted = copy @trial
-    hinted.ask(@aim)
-    show_hint(hinted)
-  }
-
-  // No hint is shown until the record has taken note of it.
-  fn show_hint(hinted: Trial) {
-    if hinted.hint is some(hint) and saved.note_hint(level, hinted.cable, hint) {
-      @trial = hinted
-      @was_refused = false
-    }
-  }
-
-  fn change_to(changed: Cable) {
+  fn change_with_undo(changed: Cable) {
     if changed == @cable { return }
     @history.record(@cable)
-    put_up(changed)
+    save_and_show(changed)
   }
 
   // If another tab has got there first, follow_other_tabs shows its cable instead.
-  fn put_up(changed: Cable) {
-    if saved.keep_draft(level, @cable, changed) { show(changed) }
+  fn save_and_show(changed: Cable) {
+    if saved.keep_draft(level, @cable, changed) { show_cable(changed) }
   }
 
-  fn show(changed: Cable) {
-    @trial = Trial(changed)
-    @was_refused = false
+  fn show_cable(changed: Cable) {
     @walked = 0.0
+    show_trial(Trial(changed))
+  }
+
+  // A new cable, a hint, and the start and end of a walk all come through here. Each has a message
+  // of its own, which takes the place of a refusal.
+  fn show_trial(take next: Trial) {
+    @trial = next
+    @was_refused = false
   }
 
   task follow_other_tabs {
@@ -105,7 +92,27 @@ pub helper attempt(level: Level, on.set_out) {
     if @draft is some(draft) and draft != @cable {
       // This tab's earlier steps would undo the other's work.
       @history.clear()
-      show(draft)
+      show_cable(draft)
+    }
+  }
+
+  pub fn ask_for_hint() {
+    var hinted = copy @trial
+    hinted.ask(@aim)
+    note_and_show(hinted)
+  }
+
+  // A move can take two presses to follow, so it's worked out again between them.
+  fn renew_move() {
+    var hinted = copy @trial
+    hinted.give_hint(@aim, :move)
+    note_and_show(hinted)
+  }
+
+  // No hint is shown until the record has taken note of it.
+  fn note_and_show(hinted: Trial) {
+    if hinted.hint is some(hint) and saved.note_hint(level, hinted.cable, hint) {
+      show_trial(hinted)
     }
   }
 
@@ -121,16 +128,19 @@ pub helper attempt(level: Level, on.set_out) {
 
     // A pass is saved as the walk begins, so that leaving early doesn't lose it.
     saved.note_trial(level, @cable)
-    @was_refused = false
+    var sent = copy @trial
+    sent.set_out()
     @walked = 0.0
-    @trial.set_out()
+    show_trial(sent)
     on.set_out()
   }
 
+  // A walk ends in the same way whether it's watched or skipped.
   pub fn end_walk() {
-    @was_refused = false
+    var ended = copy @trial
+    ended.finish()
     @walked = 1.0
-    @trial.finish()
+    show_trial(ended)
     @written_sum.walk_ended()
   }
 

@@ -51,7 +51,7 @@ pub view Tools(game: attempt) {
       label="Hint"
       icon={icons.lightbulb}
       disabled={not game.can_hint}
-      on.click={if event.click_count <= 1 { game.give_hint() }}
+      on.click={if event.click_count <= 1 { game.ask_for_hint() }}
     />
   </div>
 }

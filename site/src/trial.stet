@@ -1,7 +1,7 @@
 // A cable, how the procession has fared on it, and any hint that has been given for it.
 import ./cable { Cable }
 import ./record { Tassel }
-import ./route { Plan }
+import ./route { Crossing, Plan }
 import ./solver { Aim, Mark, Way, has_room_for, leads_nearer, needs_hint }
 import ./survey { Verdict, is_first_weak, is_sound }
 
@@ -16,6 +16,11 @@ table further(degree: Degree) -> Degree {
 }
 
 pub data Hint { aim: Aim, way: Way, degree: Degree }
+
+// Whether the hint gives a move, and a change is at that move's joint but isn't yet the move.
+pub fn Hint.is_half_followed_by(self, joint: Size, crossing: Crossing?) -> Bool {
+  @degree == :move and joint == @way.next.joint and crossing != @way.next.crossing
+}
 
 // Only this file can change a trial, so no handler can pair a cable with another's verdict or hint.
 pub type Trial {
