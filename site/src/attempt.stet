@@ -29,12 +29,12 @@ pub helper attempt(level: Level, on.set_out) {
   pub live hint = @trial.hint
   pub live marks = @trial.marks(@tassel)
   pub live has_crossed = @trial.has_crossed()
-  pub live marked = @trial.marked()
+  pub live stopped_at = @trial.stopped_at()
   pub live can_undo = @history.can_undo()
   pub live can_redo = @history.can_redo()
   pub live can_hint = @stage != :walking and not level.is_met_by(@aim, @cable)
   pub live is_untouched = @cable == level.start
-  pub live written_sum = sum(@verdict, @marked is not none)
+  pub live written_sum = sum(@verdict, @stopped_at is not none)
 
   pub fn twist(joint: Size, gap: Size) { set(joint, next_twist(@cable.plan[joint], gap)) }
 

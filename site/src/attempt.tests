@@ -207,11 +207,11 @@ fn expect_outcome(tab: BrowserTab, model: Model) {
 
   flag = if model.has_walked and model.first_weak() is some(at) { "{at + 1}" } else { "" }
   expect tab.texts(css(".flag")).join(" ") == flag
-  expect tab.texts(css(".marked .ordinal")).join(" ") == flag
+  expect tab.texts(css(".stopped .ordinal")).join(" ") == flag
 
-  (built, finest) = medals(tab)
-  expect built + finest == if model.best is none { [] } else { [model.level.id] }
-  expect finest.is_empty() == (model.best != model.level.fewest)
+  (built, gold) = medals(tab)
+  expect built + gold == if model.best is none { [] } else { [model.level.id] }
+  expect gold.is_empty() == (model.best != model.level.fewest)
 
   expect tassels(tab) == if model.has_tassel { [model.level.id] } else { [] }
   var beside_title = List<Text>()

@@ -15,9 +15,9 @@
 .weak .ground { fill: #e8432c; fill-opacity: 0.24 }
 .ordinal { fill: var(--faded); font-size: 14px }
 .summed .ground { stroke: var(--paper); stroke-opacity: 0.3; stroke-width: 1.2 }
-.marked .ground { stroke: var(--weak); stroke-opacity: 1; stroke-width: 2.5 }
-.marked .ordinal { fill: #fff; font-weight: 700 }
-.marker { fill: #d92f1c; stroke: var(--paper); stroke-width: 1.3; stroke-linejoin: round }
+.stopped .ground { stroke: var(--weak); stroke-opacity: 1; stroke-width: 2.5 }
+.stopped .ordinal { fill: #fff; font-weight: 700 }
+.stop-flag { fill: #d92f1c; stroke: var(--paper); stroke-width: 1.3; stroke-linejoin: round }
 
 .strength { fill: var(--tone); font-size: 21px; font-weight: 700 }
 .track { fill: #000; fill-opacity: 0.45 }

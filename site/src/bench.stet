@@ -63,13 +63,13 @@ view Label(at: Point, children: view(), ...text) {<text x={at.x} y={at.y} ...>ch
 
 // One section's stretch of the bench, with its number at one side and its gauge at the other.
 view Column(layout: Layout, at: Int, section: Section, game: attempt) {
-  live is_marked = game.marked == at
+  live is_stopped_at = game.stopped_at == at
   live along = (layout.section_start(at) + 1.5, layout.section_start(at + 1) - 1.5)
 
   <g
     class="column"
     class.weak={not section.holds()}
-    class.marked={@is_marked}
+    class.stopped={@is_stopped_at}
     class.summed={game.written_sum.section == at}
     role="presentation"
     on.pointerenter={game.written_sum.pointer_entered(at)}
@@ -78,7 +78,7 @@ view Column(layout: Layout, at: Int, section: Section, game: attempt) {
   >
     <Box class="ground" area={layout.area(@along, (2.0, layout.breadth() - 2.0))} rx="9"/>
     <g transform="translate({layout.point(layout.section_middle(at), 16.0).written()})">
-      if @is_marked { <path class="marker" d="M-11 13V-9H15L11 0L15 9H-11"/> }
+      if @is_stopped_at { <path class="stop-flag" d="M-11 13V-9H15L11 0L15 9H-11"/> }
       <text class="ordinal">"{at + 1}"</text>
     </g>
     <Gauge at={layout.point(layout.section_middle(at), layout.gauges())} section={section}/>

@@ -14,8 +14,8 @@
 }
 
 .medal :global(svg) { width: 0.9rem; height: 0.9rem; stroke-width: 3 }
-.finest { background: var(--straw); color: var(--cloth) }
-.finest :global(svg) { fill: currentColor; stroke-width: 1 }
+.gold { background: var(--straw); color: var(--cloth) }
+.gold :global(svg) { fill: currentColor; stroke-width: 1 }
 
 .tassel { display: block; width: var(--tassel-width, 0.9rem) }
 .wool { fill: #f0506e; stroke: var(--paper); stroke-width: 1; stroke-linejoin: round }

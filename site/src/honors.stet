@@ -9,9 +9,9 @@ pub view Honors(level: Level) {
 
   <p class="honors">
     if @medal != :unbuilt {
-      name = if @medal == :finest { "Gold: built with the fewest crossings" } else { "Built" }
+      name = if @medal == :gold { "Gold: built with the fewest crossings" } else { "Built" }
       <span class="medal {@medal.name}" role="img" aria-label={name} data-tip={name}>
-        <Icon name={if @medal == :finest { icons.star } else { icons.check }}/>
+        <Icon name={if @medal == :gold { icons.star } else { icons.check }}/>
       </span>
     }
     if saved.record.tassel(level) == some(:earned) {

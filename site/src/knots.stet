@@ -43,7 +43,7 @@ pub view Knots(game: attempt, layout: Layout) {
   </g>
 }
 
-fn knot_id(joint: Size, gap: Size) -> Text { "knot-{joint}-{gap}" }
+fn knot_id(joint: Size, gap: Size) -> HtmlName { "knot-{joint}-{gap}" }
 
 fn step(move: list_keys.Move, from: Size, count: Size) -> Size {
   list_keys.item_after(move, from, count, :stop, _ => true) else from
@@ -69,7 +69,7 @@ view Knot(game: attempt, layout: Layout, joint: Size, gap: Size, is_current: Boo
   }
 
   <g
-    id="knot-{joint}-{gap}"
+    id={knot_id(joint, gap)}
     class="knot"
     class.crossed={@is_crossed}
     role="button"

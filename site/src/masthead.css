@@ -35,7 +35,7 @@ nav {
 
 .stop:hover { border-color: var(--paper) }
 .built { border-color: var(--straw); color: var(--straw) }
-.finest { border-color: var(--straw); background: var(--straw); color: #261b17 }
+.gold { border-color: var(--straw); background: var(--straw); color: #261b17 }
 .stop[aria-current] { box-shadow: 0 0 0 2px var(--cloth), 0 0 0 4px var(--paper) }
 .unbuilt[aria-current] { color: var(--paper) }
 

@@ -38,5 +38,5 @@ view Stop(level: Level, is_current: Bool) {
 table remark(medal: Medal) -> Str {
   :unbuilt => ""
   :built   => ", built"
-  :finest  => ", built with the fewest crossings"
+  :gold    => ", built with the fewest crossings"
 }

@@ -17,8 +17,8 @@ pub view Status(game: attempt) {
       </span>
     } else if game.hint is some(hint) {
       <span class="advice">"{words.advice(game.cable, hint, game.tassel)}"</span>
-    } else if game.marked is some(section) {
-      <span class="alarm">"{words.refusal(game.cable, section)}"</span>
+    } else if game.stopped_at is some(section) {
+      <span class="alarm">"{words.why_stopped(game.cable, section)}"</span>
     } else if game.has_crossed {
       <span class="glad">
         "{words.praise(game.cable.crossing_count(), game.fewest, game.tassel)}"

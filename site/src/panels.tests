@@ -154,7 +154,7 @@ test "whatever was chosen, a failed walk ends on its section's sum, and any can 
     if ending != :reduced_motion and rng.chance(0.5) { choose(tab, way, number) }
     if ending == :skipped { tab.press_in("Skip the walk", "enter") }
     wait(10s)
-    stop = tab.texts(css(".marked .ordinal")).join("")
+    stop = tab.texts(css(".stopped .ordinal")).join("")
     expect message(tab).starts_with("The llama stops at section {stop}:")
     expect working(tab).starts_with("Section {stop}:")
     choose(tab, way, number)
@@ -172,7 +172,7 @@ test "the message counts weak sections apart from cords that fall short" {
   expect message(tab).ends_with("The red and blue cords don't reach the far side.")
 }
 
-test "redo clears the mark of a failed walk, and is saved" {
+test "redo takes down the flag of a failed walk, and is saved" {
   tab = open_bridge("1")
   tab.click("Cross red and gold after section 1")
   tab.click("Undo")

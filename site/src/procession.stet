@@ -1,4 +1,4 @@
-// The procession that tries the bridge, and the flags that mark how it went.
+// The procession that tries the bridge, and the flags that show how it went.
 import ./attempt { attempt }
 import ./figures { Figure, Member }
 import ./terrain { above, footing, leader_x, x_of }
@@ -12,7 +12,7 @@ pub view Procession(game: attempt) {
   live leader = leader_x(game.verdict, @sections, game.walked)
 
   if game.has_crossed { <Bunting/> }
-  if game.marked is some(section) { <Flag section={section} section_count={@sections}/> }
+  if game.stopped_at is some(section) { <Flag section={section} section_count={@sections}/> }
   <g class="procession" class.walking={game.stage == :walking} class.cheering={game.has_crossed}>
     for place, figure in Figure.all key place {
       <g class="member" transform="translate({footing(@leader - spacing * F64(place)).written()})">

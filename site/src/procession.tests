@@ -34,17 +34,17 @@ test "a pass with crossings to spare says how few it takes" {
   expect message(tab) == "Everyone is across, on 2 crossings! It can be done with 1."
 }
 
-test "nobody steps onto the first weak section, and it alone is marked" {
+test "nobody steps onto the first weak section, and it alone is flagged" {
   tab = open_bridge("5")
   tab.click("Send the procession")
-  expect tab.count(css(".marked")) == 0
+  expect tab.count(css(".stopped")) == 0
 
   // Sections 3 and 5 are weak, and the third of seven starts at 680.
   always(() => member_x(tab, "first-child") < 680.0, () => wait(3s))
   expect member_x(tab, "first-child") > 650.0
   expect message(tab) == "The llama stops at section 3: it bears 15 and needs 16."
   expect tab.attribute(css(".flag"), "transform") == "translate(720 248.2)"
-  expect tab.texts(css(".flag")) == ["3"] and tab.texts(css(".marked .ordinal")) == ["3"]
+  expect tab.texts(css(".flag")) == ["3"] and tab.texts(css(".stopped .ordinal")) == ["3"]
 }
 
 test "a cord that falls short stops the procession, though the rest bear the load" {
@@ -54,13 +54,13 @@ test "a cord that falls short stops the procession, though the rest bear the loa
   expect message(tab) == "The llama stops at section 6: a cord has run out."
 }
 
-test "a change to the cable calls the procession back, and clears the mark" {
+test "a change to the cable calls the procession back, and takes the flag down" {
   tab = open_bridge("1")
   tab.set_frame_rate(10)
   send_and_skip(tab)
-  expect tab.count(css(".marked")) == 1
+  expect tab.count(css(".stopped")) == 1
   tab.click("Cross red and gold after section 1")
-  expect tab.count(css(".marked")) == 0 and tab.count(css(".flag")) == 0
+  expect tab.count(css(".stopped")) == 0 and tab.count(css(".flag")) == 0
 
   tab.click("Send the procession")
   wait(2s)

@@ -25,7 +25,7 @@ pub fn units(tab: BrowserTab, dye: Str, role: Str) -> Text {
 
 // The bridges that are built, and apart from those, the ones built with the fewest crossings.
 pub fn medals(tab: BrowserTab) -> (List<Text>, List<Text>) {
-  (tab.texts(css(".stop.built")), tab.texts(css(".stop.finest")))
+  (tab.texts(css(".stop.built")), tab.texts(css(".stop.gold")))
 }
 
 // The bridges of the journey that have a tassel hanging from them.

@@ -33,7 +33,7 @@ pub type Record {
 
 pub Record is Json
 
-pub type Medal = unbuilt | built | finest
+pub type Medal = unbuilt | built | gold
 
 pub fn Record.new() -> Record {
   claim result.drafts.is_empty() and result.bests.is_empty() and result.tassels.is_empty()
@@ -100,8 +100,8 @@ pub fn Record.note_trial(edit self, level: Level, cable: Cable) {
 
   // Nobody is denied a medal that they've earned, or given one that they haven't.
   claim (@medal(level) != :unbuilt) == ((old self).medal(level) != :unbuilt or passes)
-  claim (@medal(level) == :finest)
-    == ((old self).medal(level) == :finest or (passes and is_fewest(cable.bridge, used)))
+  claim (@medal(level) == :gold)
+    == ((old self).medal(level) == :gold or (passes and is_fewest(cable.bridge, used)))
 
   // It takes a gold cable to earn the tassel, and not just a gold that was won before.
   spec earns = passes and is_fewest(cable.bridge, used) and (old self).tassel(level) is none
@@ -184,10 +184,10 @@ pub fn Record.tassel(self, level: Level) -> Tassel? { @tassels.get(level.id) }
 
 pub fn Record.medal(self, level: Level) -> Medal {
   claim (result != :unbuilt) == @bests.has(level.id)
-  claim (result == :finest) == (@bests.get(level.id) is some(best) and best <= level.fewest)
+  claim (result == :gold) == (@bests.get(level.id) is some(best) and best <= level.fewest)
 
   best = @bests.get(level.id) else return :unbuilt
-  if best <= level.fewest { :finest } else { :built }
+  if best <= level.fewest { :gold } else { :built }
 }
 
 // What the bridge's hints lead to.

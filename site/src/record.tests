@@ -23,12 +23,12 @@ test "damage to one table costs the others nothing" {
   record = Record.read(`{"bests":7,"tassels":{"1":"earned"}}`) else panic("nothing was read")
   expect record.tassel(levels.journey[0]) == some(:earned)
   other = Record.read(`{"bests":{"1":1},"tassels":7}`) else panic("nothing was read")
-  expect other.medal(levels.journey[0]) == :finest and other.tassels.is_empty()
+  expect other.medal(levels.journey[0]) == :gold and other.tassels.is_empty()
 }
 
 test "the bests are kept if the drafts aren't even a table" {
   record = Record.read(`{"drafts":7,"bests":{"1":1}}`) else panic("nothing was read")
-  expect record.drafts.is_empty() and record.medal(levels.journey[0]) == :finest
+  expect record.drafts.is_empty() and record.medal(levels.journey[0]) == :gold
 }
 
 test "text that isn't a JSON object is no record" {

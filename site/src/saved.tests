@@ -321,7 +321,7 @@ test "whatever two tabs do while the storage is full, it's all saved within five
       work.cables = [cable_in(fresh)]
       expect kept.tassel(level) == work.tassel
       expect (kept.medal(level) != :unbuilt) == (work.best is not none)
-      expect (kept.medal(level) == :finest) == (work.best == level.fewest)
+      expect (kept.medal(level) == :gold) == (work.best == level.fewest)
       for tab in tabs {
         go_to(tab, level)
         expect cable_in(tab) == cable_in(fresh) and not tab.is_visible("Dismiss")

@@ -138,7 +138,7 @@ pub fn Trial.has_crossed(self) -> Bool {
 }
 
 // The section at which the procession has stopped.
-pub fn Trial.marked(self) -> Size? {
+pub fn Trial.stopped_at(self) -> Size? {
   claim (result is not none) == (@stage == :finished and not is_sound(@cable.bridge, @cable.plan))
   claim if result is some(section) { is_first_weak(@cable.bridge, @cable.plan, section) }
 

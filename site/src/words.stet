@@ -74,7 +74,7 @@ fn falling_short(dyes: [Dye]) -> Text {
 }
 
 // Why the procession won't step onto a section.
-pub fn refusal(cable: Cable, at: Size) -> Text {
+pub fn why_stopped(cable: Cable, at: Size) -> Text {
   section = cable.sections()[at]
   reason = if section.is_whole {
     "it bears {section.strength} and needs {section.load}"
