@@ -9,4 +9,4 @@ awk '
     failed = 1
   }
   END { exit failed }
-' site/style.css site/src/*.css
+' site/*.css site/src/*.css

@@ -10,13 +10,13 @@ import ./survey { Section }
 import ./words
 import ./route
 
-// On a narrow screen the cable runs down the page, and style.css arranges the rest to suit.
-fn is_narrow() -> Bool {
+// Whether the cable runs down the page. arrangements.css moves the rest by the same condition.
+fn is_arranged_tall() -> Bool {
   Window.matches_media("(max-width: 640px), (max-width: 900px) and (orientation: portrait)")
 }
 
 pub view Bench(game: attempt) {
-  var is_tall = is_narrow()
+  var is_tall = is_arranged_tall()
   live layout = Layout(game.cable.bridge, @is_tall)
   live size = @layout.point(@layout.length(), @layout.breadth())
   live sections = game.cable.sections()
@@ -24,7 +24,7 @@ pub view Bench(game: attempt) {
   task follow_window {
     loop {
       await Window.wait_for(["resize"])
-      @is_tall = is_narrow()
+      @is_tall = is_arranged_tall()
     }
   }
 

@@ -28,7 +28,7 @@ test "on a phone that's held sideways, the cable keeps its size and place as cro
   expect first_knot(tab) == before and not tab.overflows_horizontally(css("html"))
 }
 
-// Common screens, and the narrowest window of each arrangement in style.css.
+// Common screens, and the narrowest window of each arrangement in arrangements.css.
 const windows: List<(Int, Int)> = [
   (320, 568), (360, 740), (375, 667), (390, 800), (441, 800), (640, 360), (641, 360), (667, 375),
   (844, 390), (768, 1024), (901, 400), (1024, 768), (1061, 600), (641, 900), (1280, 720),

@@ -41,9 +41,3 @@ nav {
 
 /* It hangs over the edge of the picture, so that the bar keeps its height. */
 .hanging { --tassel-width: 0.75rem; position: absolute; top: 100%; left: 50%; z-index: 1; translate: -50% }
-
-@media (max-width: 1060px) {
-  header { grid-template-columns: 1fr auto; padding-inline: 0.75rem }
-  nav { grid-area: 2 / span 2; gap: 0; justify-content: space-between; padding-inline: 0 }
-  .stop { width: min(1.85rem, 7vw); height: min(1.85rem, 7vw); font-size: 0.8rem }
-}

@@ -30,20 +30,4 @@ hgroup {
 }
 
 h2 { grid-column: 2; margin: 0 0.5rem 0 0; font: 700 1.7rem/1.2 var(--font-heading) }
-p { grid-column: 1 / -1; margin: 0.1rem 0 0; color: inherit; font-size: 1rem; text-wrap: balance }
-
-/* In a short window, the foot of the gorge is cropped, so that the procession stays in view. */
-@media (min-width: 1061px) and (max-height: 43rem) {
-  .scene { min-height: 11rem; overflow: clip }
-  svg { bottom: -2vw; height: min(100% + 2vw, 25vw) }
-  hgroup { padding-top: 0.4rem }
-  h2 { font-size: 1.4rem }
-  p { margin: 0; font-size: 0.92rem }
-}
-
-@media (max-width: 640px), (max-width: 900px) and (orientation: portrait) {
-  .scene { flex: none; min-height: 0; padding-bottom: max(7.6rem, 24vw) }
-  svg { height: max(9.4rem, 30vw) }
-  h2 { font-size: 1.45rem }
-  p { font-size: 0.92rem }
-}
+.story { grid-column: 1 / -1; margin: 0.1rem 0 0; color: inherit; font-size: 1rem; text-wrap: balance }

@@ -26,7 +26,7 @@ pub view Scene(level: Level, game: attempt) {
     <hgroup>
       <h2>{level.title}</h2>
       <Honors level={level}/>
-      <p>{level.story}</p>
+      <p class="story">{level.story}</p>
     </hgroup>
   </section>
 }
