@@ -1,5 +1,6 @@
-import test_tabs { css, open_blank_tab }
-import ./reading { message, open_bridge, open_window, tags, strengths, units, weak_sections }
+import test_tabs { css }
+import ./helpers/opening { open_bridge }
+import ./helpers/reading { message, strengths, tags, units, weak_sections }
 
 with test_tabs
 
@@ -47,10 +48,7 @@ test "the help opens and closes, and keeps its keys from the game" {
 }
 
 test "on a phone the cable runs down the page, fits its width, and can be played by touch" {
-  tab = open_blank_tab()
-  tab.add_touch_screen()
-  tab.resize(360, 740)
-  tab.visit("/?bridge=12")
+  tab = open_bridge("12", window: (360, 740), has_touch: true)
   expect tab.count(css(".bench.tall")) == 1 and not tab.overflows_horizontally(css("html"))
   tab.tap("Cross red and gold after section 9")
   expect tags(tab) == ["9–10"]
@@ -78,7 +76,7 @@ test "no run of presses and reloads breaks the page" {
 
 test "in a narrow window the cable runs down, with the sum above it and the buttons at the foot" {
   (width, height) = each((640, 360), (900, 1000))
-  tab = open_window("12", width, height, has_touch: false)
+  tab = open_bridge("12", window: (width, height))
   (cable, bar) = (tab.bounding_box(css(".bench")), tab.bounding_box(css(".controls")))
   sum = tab.bounding_box(css(".working"))
   expect tab.count(css(".bench.tall")) == 1 and cable.height > cable.width
@@ -87,7 +85,7 @@ test "in a narrow window the cable runs down, with the sum above it and the butt
 
 test "in any other window the cable runs across, with the buttons above it and the sum below" {
   (width, height) = each((641, 360), (900, 899), (901, 1000))
-  tab = open_window("12", width, height, has_touch: false)
+  tab = open_bridge("12", window: (width, height))
   (cable, bar) = (tab.bounding_box(css(".bench")), tab.bounding_box(css(".controls")))
   sum = tab.bounding_box(css(".working"))
   expect tab.count(css(".bench.tall")) == 0 and cable.width > cable.height

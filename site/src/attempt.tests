@@ -1,10 +1,11 @@
 // Plays the page and a plain model of it side by side, to check how the proved parts are joined up.
 import random
 import test_tabs { BrowserTab, css, wait }
-import ./model { ModelWay, model_first_weak, model_solutions, model_strengths, model_way, over }
-import ./reading {
-  honors, lit_knots, marks, medals, message, open_bridge, tags, tassels, warning, weak_sections,
+import ./helpers/opening { open_bridge }
+import ./helpers/reading {
+  honors, lit_knots, marks, medals, message, tags, tassels, warning, weak_sections,
 }
+import ./model { ModelWay, model_first_weak, model_solutions, model_strengths, model_way, over }
 import ./route { Crossing, Plan }
 
 with test_tabs

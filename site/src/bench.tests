@@ -1,10 +1,11 @@
 import random
 import test_tabs { BoundingBox, BrowserTab, css, wait }
-import ./levels { Level }
-import ./reading {
-  ask, follow_hints, honors, marks, message, open_bridge, open_window, send_and_skip, tags, warning,
-  working,
+import ./helpers/opening { open_bridge }
+import ./helpers/reading {
+  ask, follow_hints, honors, marks, message, send_and_skip, tags, warning, working,
 }
+import ./helpers/storing { store_record }
+import ./levels { Level }
 
 with test_tabs
 
@@ -101,7 +102,7 @@ test "on a phone that's scrolled to the end, each hint is on the screen and move
   set_time_limit(120s)
   (width, height) = each((320, 568), (390, 844), (521, 800), (768, 1024))
   tab = open_bridge("12")
-  tab.store(:local, "grass-cable", `{"bests":{"12":5}}`)
+  store_record(tab, `{"bests":{"12":5}}`)
   tab.resize(width, height)
   cross(tab, [(0, 4, 3), (1, 4, 3)])
   tab.scroll_by(css("html"), 0.0, 5000.0)
@@ -119,7 +120,7 @@ test "on a phone that's scrolled to the end, each hint is on the screen and move
 fn knots_in(tab: BrowserTab) -> List<BoundingBox> { tab.bounding_boxes(css(".knot rect")) }
 
 test "on a phone that's scrolled to the end, three taps on one spot go round one knot" {
-  tab = open_window("4", 390, 800)
+  tab = open_bridge("4", window: (390, 800), has_touch: true)
   tab.scroll_by(css("html"), 0.0, 5000.0)
   before = knots_in(tab)
   for name in ["Crossed blue over gold", "Cross gold and blue", "Crossed gold over blue"] {
@@ -130,7 +131,7 @@ test "on a phone that's scrolled to the end, three taps on one spot go round one
 }
 
 test "on a phone that's scrolled to the end, removing the second of two crossings moves no knot" {
-  tab = open_window("7", 390, 800)
+  tab = open_bridge("7", window: (390, 800), has_touch: true)
   for joint in [5, 6] {
     tab.tap(css("#knot-{joint}-0"))
     wait(1s)
@@ -181,7 +182,7 @@ test "in any window, however it's scrolled, nothing that's done to the cable mov
   var rng = random.new(2 * at + Int(has_touch))
   for id in ["{rng.between(1, 10)}", "12"] {
     level = levels.find(id) else panic("there's no such bridge")
-    tab = open_window(id, width, height, has_touch: has_touch)
+    tab = open_bridge(id, window: (width, height), has_touch: has_touch)
     tab.set_frame_rate(2)
 
     // The first change after a pass also takes a button away.
@@ -231,7 +232,7 @@ test "in any window, marks can be seen, hide no number and move no knot or tag" 
   set_time_limit(120s)
   tab = open_bridge("12")
   tab.set_frame_rate(2)
-  tab.store(:local, "grass-cable", `{"tassels":{"12":"given_up"}}`)
+  store_record(tab, `{"tassels":{"12":"given_up"}}`)
 
   // A number is nearest to a mark where one crossing follows another, with the other cord on top.
   cross(tab, [(0, 2, 1), (1, 2, 1), (2, 3, 2), (8, 3, 4), (9, 3, 4)])
@@ -310,8 +311,8 @@ fn is_procession_in_view(tab: BrowserTab) -> Bool {
 }
 
 test "on a narrow touch screen, Send holds its picture and label, and a tap on Hint is a hint" {
-  (width, height) = each((320, 568), (360, 740), (375, 667))
-  tab = open_window("1", width, height)
+  window = each((320, 568), (360, 740), (375, 667))
+  tab = open_bridge("1", window: window, has_touch: true)
   hint = tab.bounding_box("Hint")
   tab.finger_down("Hint", hint.width / 2.0, hint.height / 2.0)
   tab.finger_up()
@@ -358,7 +359,7 @@ test "in any window, by touch or mouse, each button and message is whole, and ge
   set_time_limit(120s)
   (at, has_touch) = (each(0..windows.size), each(false, true))
   (width, height) = windows[at]
-  tab = open_window("12", width, height, has_touch: has_touch)
+  tab = open_bridge("12", window: (width, height), has_touch: has_touch)
   tab.set_frame_rate(2)
   expect_pressable(tab, each_of(tab, ".stop"), 22.0)
   expect_pressable(tab, ["Wild gorge", "How to play"], 32.0)
@@ -403,7 +404,7 @@ test "in any window, by touch or mouse, each button and message is whole, and ge
 test "however a phone is scrolled, nothing slides over the message or the buttons at its foot" {
   set_time_limit(120s)
   (width, height) = each((320, 568), (390, 800), (768, 1024))
-  tab = open_window("12", width, height, has_touch: false)
+  tab = open_bridge("12", window: (width, height))
   tab.set_frame_rate(2)
   cross(tab, [(0, 4, 3), (1, 4, 3), (7, 3, 4), (8, 3, 2), (9, 4, 3)])
 

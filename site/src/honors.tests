@@ -1,7 +1,9 @@
-import test_tabs { css, open_blank_tab }
-import ./reading {
-  ask, honors, medals, message, open_bridge, put, send_and_skip, tags, tassels, warning,
+import test_tabs
+import ./helpers/opening { open_bridge }
+import ./helpers/reading {
+  ask, honors, medals, message, put, send_and_skip, tags, tassels, warning,
 }
+import ./helpers/storing { store_record }
 
 with test_tabs
 
@@ -26,10 +28,11 @@ test "a tassel is saved as the procession sets out, and outlasts later hints" {
 }
 
 test "a record from before tassels keeps its crossings and medals, and can earn one" {
-  tab = open_blank_tab()
-  draft = `[null,{"upper":1,"under":2},null,null,null,null,null,null]`
-  tab.store(:local, "grass-cable", `{"drafts":{"7":` + draft + `},"bests":{"3":1}}`)
-  tab.visit("/?bridge=7")
+  tab = open_bridge(
+    "7",
+    record: `{"drafts":{"7":[null,{"upper":1,"under":2},null,null,null,null,null,null]},"bests":{"3":1}}`,
+  )
+
   expect tags(tab) == ["2–3"] and ask(tab).ends_with(warning)
   tab.visit("/?bridge=3")
   expect medals(tab) == ([], ["3"]) and honors(tab) == ["Gold"] and tassels(tab).is_empty()
@@ -40,9 +43,10 @@ test "a record from before tassels keeps its crossings and medals, and can earn 
 }
 
 test "a worse pass neither earns a tassel for an old gold, nor takes one away" {
-  (saved_tassels, kept) = each((`{}`, 0), (`{"1":"earned"}`, 1))
+  (record, kept) =
+    each((`{"bests":{"1":1},"tassels":{}}`, 0), (`{"bests":{"1":1},"tassels":{"1":"earned"}}`, 1))
   tab = open_bridge("1")
-  tab.store(:local, "grass-cable", `{"bests":{"1":1},"tassels":` + saved_tassels + "}")
+  store_record(tab, record)
   put(tab, "red", "gold", 1)
   put(tab, "gold", "red", 4)
   send_and_skip(tab)

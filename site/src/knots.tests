@@ -1,5 +1,6 @@
 import test_tabs { BrowserTab, css, wait }
-import ./reading { message, open_bridge, strengths, tags, units, weak_sections, working }
+import ./helpers/opening { open_bridge }
+import ./helpers/reading { message, strengths, tags, units, weak_sections, working }
 
 with test_tabs
 

@@ -1,12 +1,13 @@
 // The marks that show which crossings can stay.
-import test_tabs { BrowserTab, css }
+import test_tabs { css }
+import ./helpers/opening { open_bridge }
+import ./helpers/reading {
+  ask, honors, lit_knots, marks, message, put, send_and_skip, tags, warning,
+}
 import ./levels
 import ./model { any_plan }
 import ./rope { Rope }
 import ./route
-import ./reading {
-  ask, honors, lit_knots, marks, message, open_bridge, put, send_and_skip, tags, warning,
-}
 
 with test_tabs
 

@@ -1,5 +1,7 @@
-import test_tabs { css, open_blank_tab, open_tab, wait }
-import ./reading { medals, message, open_bridge, send_and_skip, tags, tassels }
+import test_tabs { css, open_tab, wait }
+import ./helpers/opening { open_bridge }
+import ./helpers/reading { medals, message, send_and_skip, tags, tassels }
+import ./helpers/storing { store_record }
 
 with test_tabs
 
@@ -64,7 +66,7 @@ test "a tab that missed a save shows those crossings at its next change, and doe
   tab = open_bridge("1")
   tab.click(css("#knot-0-0"))
   elsewhere = `{"drafts":{"1":[null,{"upper":0,"under":1},{"upper":0,"under":1},null]}}`
-  tab.store(:local, "grass-cable", elsewhere, is_heard: false)
+  store_record(tab, elsewhere, is_heard: false)
   tab.click(each(css("#knot-0-0"), "Undo", "Start over"))
   expect tags(tab) == ["2–3", "3–4"] and tab.is_disabled("Undo") and tab.is_disabled("Redo")
   tab.reload()
@@ -76,7 +78,7 @@ test "undo outlasts a change to another bridge, and the cable outlasts a cleared
   tab.click(css("#knot-0-0"))
   tab.click(css("#knot-2-0"))
   open_bridge("2").click(css("#knot-1-0"))
-  tab.store(:local, "grass-cable", none)
+  store_record(tab, none)
   expect tags(tab) == ["1–2", "3–4"]
   tab.click("Undo")
   tab.reload()
@@ -98,33 +100,29 @@ test "play goes on while the storage is full, and is saved once there's room" {
 }
 
 test "a saved draft that doesn't fit its bridge is passed over" {
-  crossing = `{"upper":0,"under":1}`
   draft = each(
-    "[{crossing}]",
-    "[{crossing},{crossing},{crossing},null]",
+    `[{"upper":0,"under":1}]`,
+    `[{"upper":0,"under":1},{"upper":0,"under":1},{"upper":0,"under":1},null]`,
     `[{"upper":1,"under":2},null,null,null]`,
     `[{"upper":0,"under":0},null,null,null]`,
     "nonsense",
   )
 
   tab = open_bridge("1")
-  tab.store(:local, "grass-cable", `{"drafts":{"1":` + "[null,{crossing},null,null]}}")
+  store_record(tab, `{"drafts":{"1":[null,{"upper":0,"under":1},null,null]}}`)
   tab.reload()
   expect tags(tab) == ["2–3"]
-  tab.store(:local, "grass-cable", `{"drafts":{"1":` + draft + "}}")
+  store_record(tab, `{"drafts":{"1":?}}`.replace("?", draft))
   tab.reload()
   expect tags(tab).is_empty() and message(tab) == "1 section is too weak."
 }
 
 test "a saved draft that's damaged costs no medal and no other draft, now or at the next save" {
   damaged = each(`[{"upper":0,"under":2}]`, `[{"upper":-1,"under":0}]`, `[{"upper":0}]`, `"torn"`)
-  sound = `[null,{"upper":0,"under":1},null,null,null]`
+  record =
+    `{"bests":{"1":1,"2":2},"drafts":{"3":?,"2":[null,{"upper":0,"under":1},null,null,null]}}`
   tab = open_bridge("2")
-  tab.store(
-    :local,
-    "grass-cable",
-    `{"bests":{"1":1,"2":2},"drafts":{"3":` + damaged + `,"2":` + sound + "}}",
-  )
+  store_record(tab, record.replace("?", damaged))
   tab.reload()
   expect medals(tab) == (["2"], ["1"]) and tags(tab) == ["2–3"]
 
@@ -139,7 +137,7 @@ test "a pass is added to what another tab has just saved, even before this one h
   tab = open_bridge("1")
   tab.click("Cross red and gold after section 1")
   tab.click("Cross gold and red after section 4")
-  tab.store(:local, "grass-cable", `{"bests":{"1":1,"2":2}}`, is_heard: false)
+  store_record(tab, `{"bests":{"1":1,"2":2}}`, is_heard: false)
   send_and_skip(tab)
   expect message(tab).starts_with("Everyone is across, on 2 crossings!")
   tab.reload()
@@ -147,13 +145,11 @@ test "a pass is added to what another tab has just saved, even before this one h
 }
 
 test "a table that names a bridge twice is dropped, and the other tables are kept" {
-  tab = open_blank_tab()
-  tab.store(
-    :local,
-    "grass-cable",
-    `{"bests":{"1":1,"2":1,"1":2},"tassels":{"3":"given_up"},"drafts":{"3":[null,null,{"upper":1,"under":0},null,null]}}`,
+  tab = open_bridge(
+    "3",
+    record: `{"bests":{"1":1,"2":1,"1":2},"tassels":{"3":"given_up"},"drafts":{"3":[null,null,{"upper":1,"under":0},null,null]}}`,
   )
-  tab.visit("/?bridge=3")
+
   tab.set_frame_rate(2)
   expect medals(tab) == ([], []) and tags(tab) == ["3–4"]
   tab.click("Send the procession")

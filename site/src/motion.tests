@@ -1,19 +1,13 @@
-import test_tabs { BrowserTab, css, open_blank_tab }
-import ./reading { medals, message }
+// None of these tests waits, so whatever they see has happened at once.
+import test_tabs { css }
+import ./helpers/opening { open_bridge }
+import ./helpers/reading { medals, message }
 
 with test_tabs
 
-// None of these tests waits, so whatever they see has happened at once.
-fn open_with(is_reduced: Bool, id: Str) -> BrowserTab {
-  tab = open_blank_tab()
-  tab.set_reduced_motion(is_reduced)
-  tab.visit("/?bridge={id}")
-  tab
-}
-
 test "only with reduced motion does a thin patch jump straight to its new place" {
   is_reduced = each(true, false)
-  tab = open_with(is_reduced, "3")
+  tab = open_bridge("3", is_motion_reduced: is_reduced)
   tab.click("Cross red and gold after section 1")
   label = css(".dye-red .frail text")
   place = (tab.attribute(label, "x"), tab.attribute(label, "y"))
@@ -21,7 +15,7 @@ test "only with reduced motion does a thin patch jump straight to its new place"
 }
 
 test "with reduced motion, the procession is at the flag or across as soon as it's sent" {
-  tab = open_with(true, "1")
+  tab = open_bridge("1", is_motion_reduced: true)
   leader = css(".member:first-child")
   tab.click("Send the procession")
   expect message(tab) == "The llama stops at section 3: it bears 4 and needs 10."
@@ -37,14 +31,14 @@ test "with reduced motion, the procession is at the flag or across as soon as it
 }
 
 test "asking for reduced motion takes effect without a reload" {
-  tab = open_with(false, "1")
+  tab = open_bridge("1")
   tab.set_reduced_motion(true)
   tab.click("Send the procession")
   expect tab.texts(css(".flag")) == ["3"]
 }
 
 test "on a phone, sending the procession brings the gorge into view, with or without motion" {
-  tab = open_with(each(true, false), "12")
+  tab = open_bridge("12", is_motion_reduced: each(true, false))
   tab.resize(360, 740)
   tab.click("Cross red and gold after section 10")
   expect tab.bounding_box(css("#scene")).y < -100.0

@@ -1,8 +1,8 @@
 import random
 import test_tabs { BrowserTab, css, wait }
-import ./reading {
-  ask, follow_hints, message, open_bridge, open_window, put, send_and_skip, strengths, tags,
-  working,
+import ./helpers/opening { open_bridge }
+import ./helpers/reading {
+  ask, follow_hints, message, put, send_and_skip, strengths, tags, working,
 }
 
 with test_tabs
@@ -104,7 +104,7 @@ test "the sum is written out for the first weak section, or for the one that's p
 }
 
 test "on a phone, the sum goes to the section where the llama stops, until another is tapped" {
-  tab = open_window("12", 390, 800)
+  tab = open_bridge("12", window: (390, 800), has_touch: true)
   tab.set_frame_rate(2)
   tab.tap(css(".ordinal", text: "9"))
   tab.tap("Send the procession")
@@ -144,9 +144,9 @@ test "whatever was chosen, a failed walk ends on its section's sum, and any can 
   set_time_limit(120s)
   (way, ending, width) = (each(Choosing.all), each(Ending.all), each(390, 1280))
   var rng = random.new(width + 3 * Int(way) + Int(ending))
-  tab = open_window("{rng.between(5, 12)}", width, 800, has_touch: false)
+  id = "{rng.between(5, 12)}"
+  tab = open_bridge(id, window: (width, 800), is_motion_reduced: ending == :reduced_motion)
   tab.set_frame_rate(2)
-  tab.set_reduced_motion(ending == :reduced_motion)
   for _ in 0..3 {
     number = rng.between(2, tab.count(css(".ordinal")) - 1)
     choose(tab, way, number)
@@ -184,7 +184,7 @@ test "redo takes down the flag of a failed walk, and is saved" {
 }
 
 test "a walk that passes leaves the sum on the section that was chosen" {
-  tab = open_window("3", 1280, 800, has_touch: false)
+  tab = open_bridge("3", window: (1280, 800))
   tab.set_frame_rate(2)
   put(tab, "gold", "red", 3)
   tab.hover(css("h1"))
@@ -203,7 +203,7 @@ fn main_button(tab: BrowserTab, selector: Str) -> (Text, Text) {
 }
 
 test "up to 440 pixels wide, the main button has a short label, and keeps its whole name" {
-  tab = open_window("1", 440, 800)
+  tab = open_bridge("1", window: (440, 800), has_touch: true)
   tab.set_frame_rate(2)
   expect main_button(tab, ".send") == ("Send", "Send the procession")
   tab.tap("Cross red and gold after section 1")

@@ -1,5 +1,6 @@
 import test_tabs { BrowserTab, css, wait }
-import ./reading { message, open_bridge, send_and_skip }
+import ./helpers/opening { open_bridge }
+import ./helpers/reading { message, send_and_skip }
 
 with test_tabs
 

@@ -4,9 +4,8 @@ const first_draft: Plan = [none, over(0, 1), none, none]
 
 test "a damaged draft or best is left out, and the entries around it are kept" {
   damage = each(`[{"upper":0,"under":2}]`, `[{"upper":1}]`, "[7]", `"1"`, "1.5", `{}`)
-  drafts = `{"9":[],"3":?,"1":[null,{"upper":0,"under":1},null,null]}`.replace("?", damage)
-  bests = `{"1":1,"3":?,"2":2}`.replace("?", damage)
-  record = Record.read("\{\"drafts\":{drafts},\"bests\":{bests}}") else panic("nothing was read")
+  text = `{"drafts":{"9":[],"3":?,"1":[null,{"upper":0,"under":1},null,null]},"bests":{"1":1,"3":?,"2":2}}`
+  record = Record.read(text.replace("?", damage)) else panic("nothing was read")
   expect record.drafts.keys() == ["9", "1"] and record.drafts["1"] == first_draft
   expect record.bests.keys() == ["1", "2"] and record.bests.values() == [1, 2]
 }

@@ -1,13 +1,14 @@
 // Tassels, as they're earned, given up and kept, and all that's saved late.
 import random
 import test_tabs { BrowserTab, becomes_true, css, wait }
+import ./helpers/opening { open_bridge }
+import ./helpers/reading {
+  ask, honors, lit_knots, medals, message, put, send_and_skip, strengths, tags, tassels, warning,
+}
+import ./helpers/storing { record_key, store_record, stored_record }
 import ./levels
 import ./model { model_solutions }
 import ./record { Tassel }
-import ./reading {
-  ask, honors, lit_knots, medals, message, open_bridge, put, send_and_skip, strengths, tags,
-  tassels, warning,
-}
 
 with test_tabs
 
@@ -50,7 +51,7 @@ test "Undo, Start over and a reload don't bring the chance back" {
 test "a tab that hasn't heard that the tassel was given up can't earn it" {
   tab = open_bridge("4")
   tab.click("Remove red over gold after section 2")
-  tab.store(:local, "grass-cable", `{"tassels":{"4":"given_up"}}`, is_heard: false)
+  store_record(tab, `{"tassels":{"4":"given_up"}}`, is_heard: false)
   send_and_skip(tab)
   expect medals(tab) == ([], ["4"]) and message(tab).ends_with("Nobody could use fewer.")
 }
@@ -60,7 +61,7 @@ test "a tab that missed a new cable or medal shows no place for the old, and kee
   _ = ask(tab)
   elsewhere =
     each(`{"drafts":{"3":[{"upper":0,"under":1},null,null,null,null]}}`, `{"bests":{"3":2}}`)
-  tab.store(:local, "grass-cable", elsewhere, is_heard: false)
+  store_record(tab, elsewhere, is_heard: false)
   expect not ask(tab).starts_with("Hint") and lit_knots(tab) == 0
   expect ask(tab).ends_with(warning)
 }
@@ -184,9 +185,9 @@ test "a worse pass that's saved late takes nothing from a gold that another tab 
 
 // Makes room, and waits for just as long as it takes the tab to save.
 fn let_save(tab: BrowserTab) {
-  before = tab.stored(:local, "grass-cable")
+  before = stored_record(tab)
   tab.set_storage_full(false)
-  expect becomes_true(5s, () => tab.stored(:local, "grass-cable") != before)
+  expect becomes_true(5s, () => stored_record(tab) != before)
 }
 
 test "a late save that another tab's overwrites at the same moment is made again" {
@@ -197,9 +198,9 @@ test "a late save that another tab's overwrites at the same moment is made again
   let_save(tab)
 
   // The tab may hear of some other key first, while the storage still has its own save.
-  tab.store(:local, "grass-cable.unread", "torn")
+  tab.store(:local, "{record_key}.unread", "torn")
   elsewhere = `{"drafts":{"1":[null,{"upper":0,"under":1},null,null]}}`
-  tab.store(:local, "grass-cable", elsewhere, is_heard: each(false, true))
+  store_record(tab, elsewhere, is_heard: each(false, true))
   wait(3s)
   tab.reload()
   expect tags(tab) == ["3–4", "5–6"] and tassels(tab) == if has_won { ["4"] } else { [] }
@@ -212,9 +213,9 @@ test "a tab with unsaved work doesn't write as it hears another, whose save may 
   tab.set_storage_full(true)
   expect win_fourth(tab)
   tab.set_storage_full(false)
-  tab.store(:local, "grass-cable", `{"bests":{"1":1}}`)
+  store_record(tab, `{"bests":{"1":1}}`)
   expect medals(tab) == ([], ["1", "4"])
-  expect tab.stored(:local, "grass-cable") == `{"bests":{"1":1}}`
+  expect stored_record(tab) == `{"bests":{"1":1}}`
   wait(5s)
   tab.reload()
   expect medals(tab) == ([], ["1", "4"])
@@ -313,7 +314,7 @@ test "whatever two tabs do while the storage is full, it's all saved within five
 
     wait(5s)
     fresh.reload()
-    kept = Record.read(fresh.stored(:local, "grass-cable") else "\{}") else panic("it's unreadable")
+    kept = Record.read(stored_record(fresh) else "\{}") else panic("it's unreadable")
     for at, level in bridges {
       edit work = works[at]
       go_to(fresh, level)

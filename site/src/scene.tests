@@ -1,5 +1,5 @@
 import test_tabs { css }
-import ./reading { open_bridge }
+import ./helpers/opening { open_bridge }
 
 with test_tabs
 

@@ -1,9 +1,10 @@
 // Hints, as the page gives them.
 import test_tabs { css, role, wait }
-import ./reading {
-  ask, follow_hints, honors, lit_knots, marks, medals, message, open_bridge, put, send_and_skip,
-  tags, warning,
+import ./helpers/opening { open_bridge }
+import ./helpers/reading {
+  ask, follow_hints, honors, lit_knots, marks, medals, message, put, send_and_skip, tags, warning,
 }
+import ./helpers/storing { store_record }
 
 with test_tabs
 
@@ -118,7 +119,7 @@ test "Hint and its key are off during the walk" {
 test "a hint goes when a medal from another tab changes the aim" {
   tab = open_bridge("3")
   tab.click("Hint")
-  tab.store(:local, "grass-cable", `{"bests":{"3":2}}`)
+  store_record(tab, `{"bests":{"3":2}}`)
   expect message(tab) == "1 section is too weak."
   expect ask(tab) == "Hint for gold: it takes 1 change.{warning}"
 }

@@ -1,5 +1,6 @@
 import test_tabs { css, open_tab }
-import ./reading { follow_hints, message, open_bridge, send_and_skip, strengths, units }
+import ./helpers/opening { open_bridge }
+import ./helpers/reading { follow_hints, message, send_and_skip, strengths, units }
 import ./words { dye_of }
 
 with test_tabs

@@ -1,15 +1,5 @@
-// Ways for page tests to open a bridge and read back what the workbench shows.
-import test_tabs { BrowserTab, css, open_blank_tab, open_tab }
-
-pub fn open_bridge(id: Str) -> BrowserTab { open_tab("/?bridge={id}") }
-
-pub fn open_window(id: Str, width: Int, height: Int, has_touch: Bool = true) -> BrowserTab {
-  tab = open_blank_tab()
-  if has_touch { tab.add_touch_screen() }
-  tab.resize(width, height)
-  tab.visit("/?bridge={id}")
-  tab
-}
+// Ways for page tests to read back what the page shows.
+import test_tabs { BrowserTab, css }
 
 pub fn strengths(tab: BrowserTab) -> Text { tab.texts(css(".gauge .strength")).join(" ") }
 pub fn weak_sections(tab: BrowserTab) -> Text { tab.texts(css(".weak .ordinal")).join(" ") }
