@@ -1,6 +1,6 @@
 import test_tabs { css }
 import ./helpers/opening { open_bridge }
-import ./helpers/reading { message, strengths, tags, units, weak_sections }
+import ./helpers/reading { message, runs_down, strengths, tags, units, weak_sections }
 
 with test_tabs
 
@@ -49,7 +49,7 @@ test "the help opens and closes, and keeps its keys from the game" {
 
 test "on a phone the cable runs down the page, fits its width, and can be played by touch" {
   tab = open_bridge("12", window: (360, 740), has_touch: true)
-  expect tab.count(css(".bench.tall")) == 1 and not tab.overflows_horizontally(css("html"))
+  expect runs_down(tab) and not tab.overflows_horizontally(css("html"))
   tab.tap("Cross red and gold after section 9")
   expect tags(tab) == ["9–10"]
 
@@ -59,7 +59,7 @@ test "on a phone the cable runs down the page, fits its width, and can be played
   expect tab.is_focused("Cross red and gold after section 2")
 
   tab.resize(1280, 720)
-  expect tab.count(css(".bench.tall")) == 0 and tags(tab) == ["9–10"]
+  expect not runs_down(tab) and tags(tab) == ["9–10"]
 }
 
 test "a gauge's bar reaches its notch, at 44, when the section just meets its load" {
@@ -79,7 +79,7 @@ test "in a narrow window the cable runs down, with the sum above it and the butt
   tab = open_bridge("12", window: (width, height))
   (cable, bar) = (tab.bounding_box(css(".bench")), tab.bounding_box(css(".controls")))
   sum = tab.bounding_box(css(".working"))
-  expect tab.count(css(".bench.tall")) == 1 and cable.height > cable.width
+  expect runs_down(tab) and cable.height > cable.width
   expect sum.y + sum.height <= cable.y and (bar.y + bar.height).round() == F64(height)
 }
 
@@ -88,6 +88,6 @@ test "in any other window the cable runs across, with the buttons above it and t
   tab = open_bridge("12", window: (width, height))
   (cable, bar) = (tab.bounding_box(css(".bench")), tab.bounding_box(css(".controls")))
   sum = tab.bounding_box(css(".working"))
-  expect tab.count(css(".bench.tall")) == 0 and cable.width > cable.height
+  expect not runs_down(tab) and cable.width > cable.height
   expect bar.y + bar.height <= cable.y and cable.y + cable.height <= sum.y
 }

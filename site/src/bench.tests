@@ -1,25 +1,16 @@
 import random
 import test_tabs { BoundingBox, BrowserTab, css, wait }
 import ./helpers/opening { open_bridge }
-import ./helpers/reading {
-  ask, follow_hints, honors, marks, message, send_and_skip, tags, warning, working,
-}
+import ./helpers/playing { ask, follow_hints, lay, put, send_and_skip }
+import ./helpers/reading { honors, marks, message, runs_down, tags, warning, working }
 import ./helpers/storing { store_record }
+import ./helpers/windows {
+  expect_all_fits, first_knot, is_inside, passing_cable, windows, wordy_cable,
+}
 import ./levels { Level }
+import ./model { over }
 
 with test_tabs
-
-// Where the first knot is on the page, however far that's scrolled.
-fn first_knot(tab: BrowserTab) -> BoundingBox {
-  knot = tab.bounding_box(css("#knot-0-0 rect"))
-  top = tab.bounding_box(css("header"))
-  BoundingBox {
-    x: (knot.x - top.x).round(),
-    y: (knot.y - top.y).round(),
-    width: knot.width.round(),
-    height: knot.height.round(),
-  }
-}
 
 test "on a phone that's held sideways, the cable keeps its size and place as crossings are made" {
   tab = open_bridge("12")
@@ -29,47 +20,16 @@ test "on a phone that's held sideways, the cable keeps its size and place as cro
   expect first_knot(tab) == before and not tab.overflows_horizontally(css("html"))
 }
 
-// Common screens, and the narrowest window of each arrangement in arrangements.css.
-const windows: List<(Int, Int)> = [
-  (320, 568), (360, 740), (375, 667), (390, 800), (441, 800), (640, 360), (641, 360), (667, 375),
-  (844, 390), (768, 1024), (901, 400), (1024, 768), (1061, 600), (641, 900), (1280, 720),
-  (1366, 640), (1920, 1080),
-]
-
-fn is_inside(inner: BoundingBox, outer: BoundingBox) -> Bool {
-  outer.x <= inner.x
-    and inner.x + inner.width <= outer.x + outer.width
-    and outer.y <= inner.y
-    and inner.y + inner.height <= outer.y + outer.height
-}
-
-// Checks that the page can be played in each window, and returns where the first knot is in each.
+// Checks that all fits in each window, and returns where the first knot is in each.
 fn try_windows(tab: BrowserTab) -> List<BoundingBox> {
-  var knots = List<BoundingBox>()
-  for (width, height) in windows {
+  windows.map(((width, height)) => {
     tab.resize(width, height)
-    knot = first_knot(tab)
-    expect knot.width >= 24.0 and not tab.overflows_horizontally(css("html"))
-    knots.push(knot)
-    words = tab.bounding_box(css(".message"))
-    expect is_inside(words, tab.bounding_box(css(".controls"))) and words.width >= 280.0
+    expect_all_fits(tab)
 
-    // Where the cable runs down the page, the sum and the controls are meant to float over it.
-    if tab.count(css(".bench.tall")) > 0 { continue }
-    parts = tab.bounding_boxes(css("#scene, .controls > *, .bench, .details > *"))
-    for at, part in parts { expect not parts[..at].any(other => other.overlaps(part)) }
-  }
-
-  knots
-}
-
-// Makes crossings that are each given as (joint, upper lane, under lane).
-fn cross(tab: BrowserTab, crossings: [(Int, Int, Int)]) {
-  for (joint, upper, under) in crossings {
-    knot = css("#knot-{joint}-{min(upper, under)}")
-    tab.click(knot)
-    if upper > under { tab.click(knot) }
-  }
+    // This is with a mouse. The tools are bigger on a touch screen, and leave less room.
+    expect tab.bounding_box(css(".message")).width >= 280.0
+    first_knot(tab)
+  })
 }
 
 test "in any window, no message, tag or button moves the knots, shrinks them or covers anything" {
@@ -78,8 +38,7 @@ test "in any window, no message, tag or button moves the knots, shrinks them or 
   tab.set_frame_rate(2)
   at_first = try_windows(tab)
 
-  // This cable has the most tags, and a long message and sum.
-  cross(tab, [(0, 4, 3), (1, 4, 3), (7, 3, 4), (8, 3, 2), (9, 4, 3)])
+  lay(tab, wordy_cable)
   expect message(tab)
     == "4 sections are too weak. The green and white cords don't reach the far side."
   tab.press_in(css("#knot-9-0"), "end")
@@ -88,7 +47,7 @@ test "in any window, no message, tag or button moves the knots, shrinks them or 
 
   // A pass adds a button.
   tab.click("Start over")
-  cross(tab, [(0, 2, 1), (2, 3, 2), (4, 3, 4), (5, 3, 4), (9, 2, 3)])
+  lay(tab, passing_cable)
   send_and_skip(tab)
   expect tab.is_visible("Find a new gorge")
   expect try_windows(tab) == at_first
@@ -104,7 +63,7 @@ test "on a phone that's scrolled to the end, each hint is on the screen and move
   tab = open_bridge("12")
   store_record(tab, `{"bests":{"12":5}}`)
   tab.resize(width, height)
-  cross(tab, [(0, 4, 3), (1, 4, 3)])
+  lay(tab, wordy_cable[..2])
   tab.scroll_by(css("html"), 0.0, 5000.0)
   before = tab.bounding_boxes(css("#knot-9-0 rect, .controls"))
   screen = BoundingBox { x: 0.0, y: 0.0, width: F64(width), height: F64(height) }
@@ -178,11 +137,10 @@ fn any_control(tab: BrowserTab, level: Level, edit rng: random.Rng) -> Text {
 test "in any window, however it's scrolled, nothing that's done to the cable moves a knot" {
   set_time_limit(120s)
   (at, has_touch) = (each(0..windows.size), each(false, true))
-  (width, height) = windows[at]
   var rng = random.new(2 * at + Int(has_touch))
   for id in ["{rng.between(1, 10)}", "12"] {
     level = levels.find(id) else panic("there's no such bridge")
-    tab = open_bridge(id, window: (width, height), has_touch: has_touch)
+    tab = open_bridge(id, window: windows[at], has_touch: has_touch)
     tab.set_frame_rate(2)
 
     // The first change after a pass also takes a button away.
@@ -208,7 +166,7 @@ fn expect_clear_marks(tab: BrowserTab, least_width: F64) {
   var numbers = tab.bounding_boxes(css(".unit circle, .bench text, .tag span, .tally"))
 
   // Where the cable runs down the page, the sum is meant to float over it and its marks.
-  if tab.count(css(".bench.tall")) == 0 { numbers.push(tab.bounding_box(css(".working"))) }
+  if not runs_down(tab) { numbers.push(tab.bounding_box(css(".working"))) }
   shown = tab.bounding_boxes(css(".mark"))
   expect shown.size == 2 * tab.count(css(".tag"))
   for mark in shown {
@@ -235,7 +193,9 @@ test "in any window, marks can be seen, hide no number and move no knot or tag" 
   store_record(tab, `{"tassels":{"12":"given_up"}}`)
 
   // A number is nearest to a mark where one crossing follows another, with the other cord on top.
-  cross(tab, [(0, 2, 1), (1, 2, 1), (2, 3, 2), (8, 3, 4), (9, 3, 4)])
+  lay(tab, [
+    over(2, 1), over(2, 1), over(3, 2), none, none, none, none, none, over(3, 4), over(3, 4),
+  ])
   for (width, height) in windows {
     tab.resize(width, height)
     wait(2s)
@@ -296,10 +256,10 @@ test "in a 1366 by 640 window, the largest bridge's numbers are 11 pixels, and a
 
   // The procession is seen where it waits, where it stops in mid-span, and on the far bank.
   expect is_procession_in_view(tab)
-  cross(tab, [(0, 2, 1), (2, 3, 2), (4, 3, 4)])
+  lay(tab, passing_cable[..5])
   send_and_skip(tab)
   expect message(tab).starts_with("The llama stops at section 7") and is_procession_in_view(tab)
-  cross(tab, [(5, 3, 4)])
+  put(tab, "white", "gold", 6)
   send_and_skip(tab)
   expect message(tab).starts_with("Everyone is across") and is_procession_in_view(tab)
 }
@@ -340,56 +300,47 @@ fn each_of(tab: BrowserTab, selector: Str) -> List<Text> {
   List.filled_by(tab.count(css(selector)), at => css(":nth-child({at + 1} of {selector})"))
 }
 
-fn expect_usable_bars(tab: BrowserTab, has_touch: Bool) {
+// Checks that all fits, and that each of the controls can be pressed.
+fn expect_usable_controls(tab: BrowserTab, has_touch: Bool) {
   buttons = each_of(tab, ".tools > *")
     + [".send", ".onward"].map(name => css(name)).filter(button => tab.is_visible(button))
   expect_pressable(tab, buttons, if has_touch { 44.0 } else { 32.0 })
-  expect not tab.overflows_horizontally(css("html, .message, .working, .tally"))
-
-  // No line of the message or the sum is out of its bar, and no part lies over another.
-  bar = tab.bounding_box(css(".controls"))
-  parts = tab.bounding_boxes(css(".message, .controls button, .onward"))
-  expect parts.all(part => is_inside(part, bar))
-  for at, part in parts { expect not parts[..at].any(other => other.overlaps(part)) }
-  sum = tab.bounding_box(css(if tab.count(css(".tall")) > 0 { ".working" } else { ".details" }))
-  expect tab.bounding_boxes(css(".working > *")).all(term => is_inside(term, sum))
+  expect_all_fits(tab)
 }
 
 test "in any window, by touch or mouse, each button and message is whole, and gets its presses" {
   set_time_limit(120s)
-  (at, has_touch) = (each(0..windows.size), each(false, true))
-  (width, height) = windows[at]
-  tab = open_bridge("12", window: (width, height), has_touch: has_touch)
+  (window, has_touch) = (each(windows), each(false, true))
+  tab = open_bridge("12", window: window, has_touch: has_touch)
   tab.set_frame_rate(2)
   expect_pressable(tab, each_of(tab, ".stop"), 22.0)
   expect_pressable(tab, ["Wild gorge", "How to play"], 32.0)
 
-  // This cable has the most tags, and a long message and sum.
-  cross(tab, [(0, 4, 3), (1, 4, 3), (7, 3, 4), (8, 3, 2), (9, 4, 3)])
+  lay(tab, wordy_cable)
   tab.press_in(css("#knot-9-0"), "end")
   expect working(tab).ends_with("and every cord")
   expect_pressable(tab, each_of(tab, ".tag"), 32.0)
-  expect_usable_bars(tab, has_touch)
+  expect_usable_controls(tab, has_touch)
   tab.press("p")
-  expect_usable_bars(tab, has_touch)
+  expect_usable_controls(tab, has_touch)
 
   // A pass adds a button, and the longest kind of hint comes beside it.
   tab.click("Start over")
-  cross(tab, [(0, 2, 1), (2, 3, 2), (4, 3, 4), (5, 3, 4), (9, 2, 3)])
+  lay(tab, passing_cable)
   send_and_skip(tab)
   expect ask(tab).ends_with("can stay.{warning}") and tab.is_visible("Find a new gorge")
-  expect_usable_bars(tab, has_touch)
+  expect_usable_controls(tab, has_touch)
 
   // The longest praise comes beside either of the buttons that lead on.
   tab.click("Remove green over gold after section 10")
   send_and_skip(tab)
   expect message(tab).ends_with("The tassel is yours.") and tab.is_visible("Find a new gorge")
-  expect_usable_bars(tab, has_touch)
+  expect_usable_controls(tab, has_touch)
   tab.visit("/?bridge=4")
   tab.click(css(".tag", text: "2–3"))
   send_and_skip(tab)
   expect message(tab).ends_with("The tassel is yours.") and tab.is_visible("Next bridge")
-  expect_usable_bars(tab, has_touch)
+  expect_usable_controls(tab, has_touch)
 
   tab.click("Wild gorge")
   wait(1s)
@@ -406,7 +357,7 @@ test "however a phone is scrolled, nothing slides over the message or the button
   (width, height) = each((320, 568), (390, 800), (768, 1024))
   tab = open_bridge("12", window: (width, height))
   tab.set_frame_rate(2)
-  cross(tab, [(0, 4, 3), (1, 4, 3), (7, 3, 4), (8, 3, 2), (9, 4, 3)])
+  lay(tab, wordy_cable)
 
   // A test's press would scroll until its target was clear, so the pointer rests while the page
   // moves.

@@ -1,8 +1,7 @@
 import test_tabs
 import ./helpers/opening { open_bridge }
-import ./helpers/reading {
-  ask, honors, medals, message, put, send_and_skip, tags, tassels, warning,
-}
+import ./helpers/playing { ask, put, send_and_skip }
+import ./helpers/reading { honors, medals, message, tags, tassels, warning }
 import ./helpers/storing { store_record }
 
 with test_tabs

@@ -1,9 +1,8 @@
 // The marks that show which crossings can stay.
 import test_tabs { css }
 import ./helpers/opening { open_bridge }
-import ./helpers/reading {
-  ask, honors, lit_knots, marks, message, put, send_and_skip, tags, warning,
-}
+import ./helpers/playing { ask, put, send_and_skip }
+import ./helpers/reading { honors, lit_knots, marks, message, tags, warning }
 import ./levels
 import ./model { any_plan }
 import ./rope { Rope }

@@ -1,6 +1,7 @@
 import test_tabs { css, open_tab, wait }
 import ./helpers/opening { open_bridge }
-import ./helpers/reading { medals, message, send_and_skip, tags, tassels }
+import ./helpers/playing { send_and_skip }
+import ./helpers/reading { medals, message, tags, tassels }
 import ./helpers/storing { store_record }
 
 with test_tabs

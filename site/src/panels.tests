@@ -1,9 +1,8 @@
 import random
 import test_tabs { BrowserTab, css, wait }
 import ./helpers/opening { open_bridge }
-import ./helpers/reading {
-  ask, follow_hints, message, put, send_and_skip, strengths, tags, working,
-}
+import ./helpers/playing { ask, follow_hints, put, send_and_skip }
+import ./helpers/reading { message, runs_down, strengths, tags, working }
 
 with test_tabs
 
@@ -131,7 +130,7 @@ fn choose(tab: BrowserTab, way: Choosing, number: Int) {
     :clicking => tab.click(css(".ordinal", text: "{number}"))
     :arrows => {
       tab.focus(css("#knot-{number - 1}-0"))
-      tab.press(if tab.count(css(".tall")) > 0 { "up" } else { "left" })
+      tab.press(if runs_down(tab) { "up" } else { "left" })
     }
   }
 

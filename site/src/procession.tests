@@ -1,6 +1,7 @@
 import test_tabs { BrowserTab, css, wait }
 import ./helpers/opening { open_bridge }
-import ./helpers/reading { message, send_and_skip }
+import ./helpers/playing { send_and_skip }
+import ./helpers/reading { message }
 
 with test_tabs
 

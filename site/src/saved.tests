@@ -2,26 +2,14 @@
 import random
 import test_tabs { BrowserTab, becomes_true, css, wait }
 import ./helpers/opening { open_bridge }
-import ./helpers/reading {
-  ask, honors, lit_knots, medals, message, put, send_and_skip, strengths, tags, tassels, warning,
-}
+import ./helpers/playing { ask, lay, put, send_and_skip, win_fourth }
+import ./helpers/reading { honors, lit_knots, medals, message, strengths, tags, tassels, warning }
 import ./helpers/storing { record_key, store_record, stored_record }
 import ./levels
 import ./model { model_solutions }
 import ./record { Tassel }
 
 with test_tabs
-
-// Wins bridge 4's gold from its start, and returns whether it has a tassel.
-fn win_fourth(tab: BrowserTab) -> Bool {
-  tab.click(css(".tag", text: "2–3"))
-  send_and_skip(tab)
-  expect medals(tab) == ([], ["4"])
-  has_tassel = tassels(tab) == ["4"]
-  mention = if has_tassel { " The tassel is yours." } else { "" }
-  expect message(tab) == "Everyone is across, on 2 crossings! Nobody could use fewer.{mention}"
-  has_tassel
-}
 
 test "a place that's shown in one tab costs the tassel in another" {
   (tab, other) = (open_bridge("4"), open_bridge("4"))
@@ -254,13 +242,7 @@ fn play(tab: BrowserTab, level: Level, edit work: Work, edit rng: random.Rng) ->
     1 => {
       answers = model_solutions(bridge, bridge.allowance)
       if tab.is_enabled("Start over") { tab.click("Start over") }
-      for joint, found in answers[rng.below(answers.size)] {
-        crossing = found else continue
-        knot = css("#knot-{joint}-{crossing.gap()}")
-        tab.click(knot)
-        if crossing.upper > crossing.under { tab.click(knot) }
-      }
-
+      lay(tab, answers[rng.below(answers.size)])
       send_and_skip(tab)
       work.best = min(tags(tab).size, work.best else bridge.allowance)
       if tassels(tab).has(level.id) { work.tassel = :earned }

@@ -1,9 +1,8 @@
 // Hints, as the page gives them.
 import test_tabs { css, role, wait }
 import ./helpers/opening { open_bridge }
-import ./helpers/reading {
-  ask, follow_hints, honors, lit_knots, marks, medals, message, put, send_and_skip, tags, warning,
-}
+import ./helpers/playing { ask, follow_hints, put, send_and_skip }
+import ./helpers/reading { honors, lit_knots, marks, medals, message, tags, warning }
 import ./helpers/storing { store_record }
 
 with test_tabs

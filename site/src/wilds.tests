@@ -1,6 +1,7 @@
 import test_tabs { css, open_tab }
 import ./helpers/opening { open_bridge }
-import ./helpers/reading { follow_hints, message, send_and_skip, strengths, units }
+import ./helpers/playing { follow_hints, send_and_skip }
+import ./helpers/reading { message, strengths, units }
 import ./words { dye_of }
 
 with test_tabs

@@ -4,6 +4,8 @@ import test_tabs { BrowserTab, css }
 pub fn strengths(tab: BrowserTab) -> Text { tab.texts(css(".gauge .strength")).join(" ") }
 pub fn weak_sections(tab: BrowserTab) -> Text { tab.texts(css(".weak .ordinal")).join(" ") }
 
+pub fn runs_down(tab: BrowserTab) -> Bool { tab.count(css(".bench.tall")) > 0 }
+
 pub fn message(tab: BrowserTab) -> Text { tab.texts(css(".message")).join("") }
 pub fn working(tab: BrowserTab) -> Text { tab.texts(css(".working")).join("") }
 pub fn tags(tab: BrowserTab) -> List<Text> { tab.texts(css(".tag")) }
@@ -31,18 +33,8 @@ pub fn honors(tab: BrowserTab) -> List<Text> {
   names
 }
 
-pub fn send_and_skip(tab: BrowserTab) {
-  tab.click("Send the procession")
-  tab.click("Skip the walk")
-}
-
+// How a first hint ends while the tassel is still to be earned.
 pub const warning = " Asking again gives up the tassel."
-
-// Asks for a hint this many times, and returns what the last one says.
-pub fn ask(tab: BrowserTab, times: Int = 1) -> Text {
-  for _ in 0..times { tab.click("Hint") }
-  message(tab)
-}
 
 pub fn lit_knots(tab: BrowserTab) -> Int { tab.count(css(".beacon")) }
 
@@ -67,26 +59,4 @@ fn marked_as(tab: BrowserTab, kind: Str, words: Str) -> List<Int> {
 
   expect tab.count(css("[aria-label$='{words}']")) == 2 * sections.size
   sections
-}
-
-// Presses wherever the hints point, until the cable passes. A knot may need a second press.
-pub fn follow_hints(tab: BrowserTab) {
-  for _ in 0..10 {
-    if tab.is_disabled("Hint") { return }
-    _ = ask(tab, times: 3)
-    for _ in 0..2 {
-      if tab.count(css(".beacon")) == 1 { tab.click(css(".knot:has(.beacon)")) }
-    }
-  }
-}
-
-// Makes a crossing between two cords that are uncrossed there, as in put(tab, "red", "gold", 3).
-pub fn put(tab: BrowserTab, upper: Str, under: Str, after: Int) {
-  place = "after section {after}"
-  if tab.is_visible("Cross {upper} and {under} {place}") {
-    tab.click("Cross {upper} and {under} {place}")
-  } else {
-    tab.click("Cross {under} and {upper} {place}")
-    tab.click("Crossed {under} over {upper} {place}")
-  }
 }
