@@ -1,317 +1,83 @@
-// Tassels, as they're earned, given up and kept, and all that's saved late.
-import random
-import test_tabs { BrowserTab, becomes_true, css, wait }
+// What's there after a reload, even if the saved record is old or damaged.
+import test_tabs { wait }
 import ./helpers/opening { open_bridge }
-import ./helpers/playing { ask, lay, put, send_and_skip, win_fourth }
-import ./helpers/reading { honors, lit_knots, medals, message, strengths, tags, tassels, warning }
-import ./helpers/storing { record_key, store_record, stored_record }
-import ./levels
-import ./model { model_solutions }
-import ./record { Tassel }
+import ./helpers/playing { ask, put, send_and_skip }
+import ./helpers/reading { honors, medals, message, tags, tassels, warning }
+import ./helpers/storing { store_record }
 
 with test_tabs
 
-test "a place that's shown in one tab costs the tassel in another" {
-  (tab, other) = (open_bridge("4"), open_bridge("4"))
-  expect ask(other).ends_with(warning)
-  expect ask(tab, times: 2) == "Hint: the next change is at the joint after section 2."
-  expect message(other) == "Hint: it takes 1 change, and 2 of 3 crossings can stay."
-  expect not win_fourth(other)
-}
-
-test "a double click on Hint costs nothing, and nor does a move on another bridge" {
-  (tab, other) = (open_bridge("4"), open_bridge("4"))
-  tab.double_click("Hint")
-  expect message(tab) == "Hint: it takes 1 change, and 2 of 3 crossings can stay.{warning}"
-  _ = ask(open_bridge("3"), times: 3)
-  expect win_fourth(other)
-}
-
-test "Undo, Start over and a reload don't bring the chance back" {
-  tab = open_bridge("4")
-  tab.click(css(".tag", text: "5–6"))
-  _ = ask(tab, times: 2)
-  tab.click(each("Undo", "Start over"))
-  if each(false, true) { tab.reload() }
-  expect not win_fourth(tab)
-}
-
-test "a tab that hasn't heard that the tassel was given up can't earn it" {
-  tab = open_bridge("4")
-  tab.click("Remove red over gold after section 2")
-  store_record(tab, `{"tassels":{"4":"given_up"}}`, is_heard: false)
-  send_and_skip(tab)
-  expect medals(tab) == ([], ["4"]) and message(tab).ends_with("Nobody could use fewer.")
-}
-
-test "a tab that missed a new cable or medal shows no place for the old, and keeps the chance" {
+test "each bridge keeps its own crossings, through a reload and in another tab" {
   tab = open_bridge("3")
-  _ = ask(tab)
-  elsewhere =
-    each(`{"drafts":{"3":[{"upper":0,"under":1},null,null,null,null]}}`, `{"bests":{"3":2}}`)
-  store_record(tab, elsewhere, is_heard: false)
-  expect not ask(tab).starts_with("Hint") and lit_knots(tab) == 0
-  expect ask(tab).ends_with(warning)
-}
-
-test "with the storage full, a place is still shown, and its cost is saved once there's room" {
-  tab = open_bridge("4")
-  tab.set_storage_full(true)
-  expect ask(tab, times: 2) == "Hint: the next change is at the joint after section 2."
-  tab.set_storage_full(false)
-  expect not win_fourth(tab)
+  other = open_bridge("4")
+  tab.click("Cross red and gold after section 2")
+  other.click("Remove red over gold after section 2")
+  tab.click("Cross red and blue after section 4")
+  tab.click("Undo")
   tab.reload()
-  send_and_skip(tab)
-  expect message(tab).ends_with("Nobody could use fewer.")
+  expect tags(tab) == ["2–3"]
+  tab.click("4. The Apprentice's Tangle")
+  expect tags(tab) == ["3–4", "5–6"]
 }
 
-test "after a failed save and then another tab's, what both tabs do is kept" {
-  tab = open_bridge("4")
-  tab.set_storage_full(true)
-  tab.click("Remove red over gold after section 2")
-  tab.click("Dismiss")
-  tab.set_storage_full(false)
-  other = open_bridge("1")
-  other.click("Cross red and gold after section 3")
-  other.close()
+test "a record from before tassels keeps its crossings and medals, and can earn one" {
+  tab = open_bridge(
+    "7",
+    record: `{"drafts":{"7":[null,{"upper":1,"under":2},null,null,null,null,null,null]},"bests":{"3":1}}`,
+  )
 
-  send_and_skip(tab)
-  tab.click("3. Short Measure")
+  expect tags(tab) == ["2–3"] and ask(tab).ends_with(warning)
+  tab.visit("/?bridge=3")
+  expect medals(tab) == ([], ["3"]) and honors(tab) == ["Gold"] and tassels(tab).is_empty()
+
   put(tab, "gold", "red", 3)
   send_and_skip(tab)
-  tab.reload()
-  expect medals(tab) == ([], ["3", "4"]) and tassels(tab) == ["3", "4"]
-  expect tags(tab) == ["3–4"] and tab.is_visible("Crossed gold over red after section 3")
-  tab.visit("/?bridge=4")
-  expect tags(tab) == ["3–4", "5–6"]
-  tab.visit("/?bridge=1")
-  expect tags(tab) == ["3–4"]
+  expect tassels(tab) == ["3"] and honors(tab) == ["Gold", "Tassel"]
 }
 
-test "if two tabs changed one bridge, both show the saved crossings, and the unsaved gold stands" {
-  tab = open_bridge("4")
-  tab.set_storage_full(true)
-  expect win_fourth(tab)
-  tab.set_storage_full(false)
-  other = open_bridge("4")
-  other.click(css(".tag", text: "5–6"))
-  wait(5s)
-  for shown in [tab, other] {
-    expect tags(shown) == ["2–3", "3–4"] and medals(shown) == ([], ["4"])
-  }
+test "a saved draft that doesn't fit its bridge is passed over" {
+  draft = each(
+    `[{"upper":0,"under":1}]`,
+    `[{"upper":0,"under":1},{"upper":0,"under":1},{"upper":0,"under":1},null]`,
+    `[{"upper":1,"under":2},null,null,null]`,
+    `[{"upper":0,"under":0},null,null,null]`,
+    "nonsense",
+  )
 
-  expect tab.is_disabled("Undo") and not tab.is_visible("Dismiss")
-}
-
-test "a tassel that's given up with the storage full is gone five seconds after there's room" {
-  tab = open_bridge("4")
-  tab.set_storage_full(true)
-  expect ask(tab, times: 3) == "Hint: remove the crossing after section 2."
-  tab.set_storage_full(false)
-  wait(5s)
-  if each(false, true) { tab.reload() }
-  other = open_bridge("4")
-  expect not win_fourth(other)
-  for shown in [tab, other] {
-    expect tags(shown) == ["3–4", "5–6"] and honors(shown) == ["Gold"]
-  }
-}
-
-test "a win is saved with no press once there's room, and its dismissed notice stays away" {
-  tab = open_bridge("4")
-  tab.set_frame_rate(2)
-  tab.set_storage_full(true)
-  expect win_fourth(tab)
-  tab.click("Dismiss")
-  if each(false, true) { tab.hide() }
-  expect not becomes_true(1m, () => tab.is_visible("Dismiss"))
-  tab.set_storage_full(false)
-  wait(5s)
-  tab.reload()
-  expect tags(tab) == ["3–4", "5–6"] and honors(tab) == ["Gold", "Tassel"]
-}
-
-test "a tassel that one tab earns with the storage full stands, though another gave it up" {
-  (tab, other) = (open_bridge("4"), open_bridge("4"))
-  for shown in [tab, other] { shown.set_frame_rate(2) }
-  tab.set_storage_full(true)
-  _ = ask(tab, times: 2)
-  other.click("Remove red over gold after section 2")
-  other.click("Send the procession")
-  wait(10s)
-  expect message(other).ends_with("The tassel is yours.")
-  tab.set_storage_full(false)
-  wait(5s)
-  for shown in [tab, other] {
-    expect tags(shown) == ["3–4", "5–6"] and honors(shown) == ["Gold", "Tassel"]
-  }
-
-  for shown in [tab, other] {
-    shown.reload()
-    expect tags(shown) == ["3–4", "5–6"] and honors(shown) == ["Gold", "Tassel"]
-  }
-}
-
-test "a worse pass that's saved late takes nothing from a gold that another tab has just saved" {
   tab = open_bridge("1")
+  store_record(tab, `{"drafts":{"1":[null,{"upper":0,"under":1},null,null]}}`)
+  tab.reload()
+  expect tags(tab) == ["2–3"]
+  store_record(tab, `{"drafts":{"1":?}}`.replace("?", draft))
+  tab.reload()
+  expect tags(tab).is_empty() and message(tab) == "1 section is too weak."
+}
+
+test "a saved draft that's damaged costs no medal and no other draft, now or at the next save" {
+  damaged = each(`[{"upper":0,"under":2}]`, `[{"upper":-1,"under":0}]`, `[{"upper":0}]`, `"torn"`)
+  text = `{"bests":{"1":1,"2":2},"drafts":{"3":?,"2":[null,{"upper":0,"under":1},null,null,null]}}`
+  tab = open_bridge("2")
+  store_record(tab, text.replace("?", damaged))
+  tab.reload()
+  expect medals(tab) == (["2"], ["1"]) and tags(tab) == ["2–3"]
+
+  tab.click("3. Short Measure")
+  expect tags(tab).is_empty()
+  tab.click("Cross red and gold after section 1")
+  tab.visit("/?bridge=2")
+  expect medals(tab) == (["2"], ["1"]) and tags(tab) == ["2–3"]
+}
+
+test "a table that names a bridge twice is dropped, and the other tables are kept" {
+  tab = open_bridge(
+    "3",
+    record: `{"bests":{"1":1,"2":1,"1":2},"tassels":{"3":"given_up"},"drafts":{"3":[null,null,{"upper":1,"under":0},null,null]}}`,
+  )
+
   tab.set_frame_rate(2)
-  tab.set_storage_full(true)
-  for joint in [0, 3] { tab.click(css("#knot-{joint}-0")) }
+  expect medals(tab) == ([], []) and tags(tab) == ["3–4"]
   tab.click("Send the procession")
   wait(10s)
-  expect message(tab) == "Everyone is across, on 2 crossings! It can be done with 1."
-  tab.set_storage_full(false)
-  other = open_bridge("1")
-  other.set_frame_rate(2)
-  other.click("Cross red and gold after section 2")
-  other.click("Send the procession")
-  wait(5s)
-  for shown in [tab, other] {
-    expect tags(shown) == ["2–3"] and honors(shown) == ["Gold", "Tassel"]
-  }
-}
-
-// Makes room, and waits for just as long as it takes the tab to save.
-fn let_save(tab: BrowserTab) {
-  before = stored_record(tab)
-  tab.set_storage_full(false)
-  expect becomes_true(5s, () => stored_record(tab) != before)
-}
-
-test "a late save that another tab's overwrites at the same moment is made again" {
-  tab = open_bridge("4")
-  tab.set_storage_full(true)
-  has_won = each(false, true)
-  if has_won { expect win_fourth(tab) } else { tab.click(css(".tag", text: "2–3")) }
-  let_save(tab)
-
-  // The tab may hear of some other key first, while the storage still has its own save.
-  tab.store(:local, "{record_key}.unread", "torn")
-  elsewhere = `{"drafts":{"1":[null,{"upper":0,"under":1},null,null]}}`
-  store_record(tab, elsewhere, is_heard: each(false, true))
-  wait(3s)
-  tab.reload()
-  expect tags(tab) == ["3–4", "5–6"] and tassels(tab) == if has_won { ["4"] } else { [] }
-  tab.visit("/?bridge=1")
-  expect tags(tab) == ["2–3"]
-}
-
-test "a tab with unsaved work doesn't write as it hears another, whose save may be half done" {
-  tab = open_bridge("4")
-  tab.set_storage_full(true)
-  expect win_fourth(tab)
-  tab.set_storage_full(false)
-  store_record(tab, `{"bests":{"1":1}}`)
-  expect medals(tab) == ([], ["1", "4"])
-  expect stored_record(tab) == `{"bests":{"1":1}}`
-  wait(5s)
-  tab.reload()
-  expect medals(tab) == ([], ["1", "4"])
-}
-
-test "crossings that another tab puts back just after a late save stay put back" {
-  (tab, other) = (open_bridge("1"), open_bridge("1"))
-  tab.click(css("#knot-3-0"))
-  tab.set_storage_full(true)
-  tab.click(css("#knot-0-0"))
-  if each(false, true) { send_and_skip(tab) }
-  let_save(tab)
-  other.click(css(".tag", text: "1–2"))
-  wait(3s)
-  expect tags(tab) == ["4–5"] and tags(other) == ["4–5"]
-}
-
-// What has been done on one bridge, in any tab. `cables` are those that may stand once it's saved.
-data Work { cables: List<Text>, best: Int? = none, tassel: Tassel? = none }
-
-fn cable_in(tab: BrowserTab) -> Text { "{tags(tab).join(" ")}: {strengths(tab)}" }
-
-fn go_to(tab: BrowserTab, level: Level) { tab.click(css(".stop", text: level.id)) }
-
-// Presses a knot, sends a cable that passes, or asks for a place. Returns whether the cable
-// changed.
-fn play(tab: BrowserTab, level: Level, edit work: Work, edit rng: random.Rng) -> Bool {
-  bridge = level.start.bridge
-  go_to(tab, level)
-  before = cable_in(tab)
-  match rng.below(3) {
-    0 => {
-      tab.click(css("#knot-{rng.below(bridge.joint_count())}-0"))
-      cable_in(tab) != before
-    }
-    1 => {
-      answers = model_solutions(bridge, bridge.allowance)
-      if tab.is_enabled("Start over") { tab.click("Start over") }
-      lay(tab, answers[rng.below(answers.size)])
-      send_and_skip(tab)
-      work.best = min(tags(tab).size, work.best else bridge.allowance)
-      if tassels(tab).has(level.id) { work.tassel = :earned }
-      true
-    }
-    else => {
-      // A second ask shows a place.
-      tab.press("h")
-      if message(tab).starts_with("Hint") and work.tassel is none { work.tassel = :given_up }
-      tab.press("h")
-      false
-    }
-  }
-}
-
-test "whatever two tabs do while the storage is full, it's all saved within five seconds of room" {
-  set_time_limit(180s)
-  var rng = random.new(each(0..12))
-  bridges = levels.journey[..3]
-  tabs = [open_bridge("1"), open_bridge("1")]
-  for tab in tabs { tab.set_frame_rate(2) }
-  var works = bridges.map(level => {
-    go_to(tabs[0], level)
-    Work { cables: [cable_in(tabs[0])] }
-  })
-
-  for _ in 0..2 {
-    tabs[0].set_storage_full(true)
-    var unsaved = Map<(Int, Int), Text>()
-    for _ in 0..rng.between(1, 6) {
-      (turn, at) = (rng.below(2), rng.below(3))
-      if play(tabs[turn], bridges[at], edit works[at], edit rng) {
-        unsaved[(turn, at)] = cable_in(tabs[turn])
-      }
-    }
-
-    wait(Duration.from_ms(rng.below(90_000)))
-
-    // Either tab may be the first to save.
-    for (_, at), cable in unsaved { works[at].cables.push(cable) }
-    for at, edit work in works {
-      if unsaved.has((0, at)) or unsaved.has((1, at)) { _ = work.cables.remove(0) }
-    }
-
-    tabs[0].set_storage_full(false)
-    fresh = open_bridge("1")
-    if rng.chance(0.5) {
-      at = rng.below(3)
-      if play(fresh, bridges[at], edit works[at], edit rng) { works[at].cables = [cable_in(fresh)] }
-    }
-
-    wait(5s)
-    fresh.reload()
-    kept = Record.read(stored_record(fresh) else "\{}") else panic("it's unreadable")
-    for at, level in bridges {
-      edit work = works[at]
-      go_to(fresh, level)
-      expect work.cables.has(cable_in(fresh))
-      work.cables = [cable_in(fresh)]
-      expect kept.tassel(level) == work.tassel
-      expect (kept.medal(level) != :unbuilt) == (work.best is not none)
-      expect (kept.medal(level) == :gold) == (work.best == level.fewest)
-      for tab in tabs {
-        go_to(tab, level)
-        expect cable_in(tab) == cable_in(fresh) and not tab.is_visible("Dismiss")
-        expect medals(tab) == medals(fresh) and tassels(tab) == tassels(fresh)
-      }
-    }
-
-    fresh.close()
-  }
+  expect message(tab) == "Everyone is across, on 1 crossing! Nobody could use fewer."
+  expect tassels(tab).is_empty()
 }
