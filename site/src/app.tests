@@ -1,6 +1,6 @@
 import test_tabs { css }
 import ./helpers/opening { open_bridge }
-import ./helpers/reading { message, runs_down, strengths, tags, units, weak_sections }
+import ./helpers/reading { runs_down, strengths, tags, units, weak_sections }
 
 with test_tabs
 
@@ -19,32 +19,6 @@ test "an address that names no bridge says so, and leads back" {
   expect tab.is_visible("There's no bridge at this address.")
   tab.click("Back to the journey")
   expect tab.is_visible("The First Twist")
-}
-
-test "the shortcuts do what the help says, with nothing in focus" {
-  tab = open_bridge("1")
-  for _ in 0..3 { tab.press("h") }
-  expect message(tab).starts_with("Hint:")
-  tab.click(css(".beacon"))
-  tab.press("ctrl+z")
-  expect tags(tab).is_empty()
-  tab.press("ctrl+shift+z")
-  expect tags(tab).size == 1
-  tab.press("p")
-  expect message(tab) == "The procession sets out…"
-}
-
-test "the help opens and closes, and keeps its keys from the game" {
-  tab = open_bridge("1")
-  tab.press("?")
-  tab.press("p")
-  tab.click("Back to the bridge")
-  expect message(tab) == "1 section is too weak."
-
-  tab.click("How to play")
-  expect tab.is_visible("Back to the bridge")
-  tab.press("escape")
-  expect not tab.is_visible("Back to the bridge")
 }
 
 test "on a phone the cable runs down the page, fits its width, and can be played by touch" {

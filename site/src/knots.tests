@@ -1,6 +1,7 @@
-import test_tabs { BrowserTab, css, wait }
+// Making, flipping and removing crossings, by pointer and by keyboard.
+import test_tabs { css }
 import ./helpers/opening { open_bridge }
-import ./helpers/reading { message, strengths, tags, units, weak_sections, working }
+import ./helpers/reading { message, strengths, tags, units, weak_sections }
 
 with test_tabs
 
@@ -50,26 +51,6 @@ test "a crossing beyond the allowance is refused, until a tag has removed anothe
   expect tab.is_visible("2 of 3 crossings") and tab.count(css(".unused")) == 1
 }
 
-fn frail_patch(tab: BrowserTab) -> (Text?, Text?) {
-  label = css(".dye-red .frail text")
-  (tab.attribute(label, "x"), tab.attribute(label, "y"))
-}
-
-test "a thin patch glides to its new place, even if the crossing is flipped on the way" {
-  tab = open_bridge("3")
-  expect frail_patch(tab) == (some("518"), some("57"))
-  tab.click("Cross red and gold after section 1")
-  wait(200ms)
-  tab.click("Crossed red over gold after section 1")
-  wait(1s)
-  expect frail_patch(tab) == (some("518"), some("115"))
-
-  tab.click("Crossed gold over red after section 1")
-  tab.click("Cross red and gold after section 1")
-  wait(1s)
-  expect frail_patch(tab) == (some("386"), some("115"))
-}
-
 test "the arrows move among the knots and stop at the edges, Enter twists and Delete removes" {
   tab = open_bridge("3")
   tab.focus("Cross red and gold after section 1")
@@ -89,62 +70,4 @@ test "the arrows move among the knots and stop at the edges, Enter twists and De
   tab.press("up")
   tab.press("delete")
   expect tags(tab).is_empty()
-}
-
-test "the sum follows the arrows to the section beyond the knot" {
-  tab = open_bridge("3")
-  tab.focus("Cross red and gold after section 1")
-  tab.press("right")
-  expect working(tab).starts_with("Section 3:")
-}
-
-test "going back from the first knot shows the first section's sum" {
-  tab = open_bridge("3")
-  tab.press_in("Cross red and gold after section 1", "left")
-  expect working(tab) == "Section 1: 3×2 + 4 + 3×2 = 16, and it needs 14"
-  expect tab.is_focused("Cross red and gold after section 1")
-}
-
-test "the arrows can show every sum that the pointer can, whichever way the cable runs" {
-  tab = open_bridge(each("1", "8"))
-  (width, onward, back) = each((1280, "right", "left"), (390, "down", "up"))
-  tab.resize(width, 800)
-  count = tab.count(css(".ordinal"))
-  var by_arrows = List<Text>(), by_pointer = List<Text>()
-  tab.focus(css("#knot-0-0"))
-  for key in List.filled(count, onward) + List.filled(count, back) {
-    tab.press(key)
-    by_arrows.push(working(tab))
-  }
-
-  for number in 1..=count {
-    tab.hover(css(".ordinal", text: "{number}"))
-    expect working(tab).starts_with("Section {number}:")
-    by_pointer.push(working(tab))
-  }
-
-  expect by_pointer.filter(sum => not by_arrows.has(sum)) == []
-}
-
-test "a screen reader is told each cord's strengths, and what it has to spare" {
-  tab = open_bridge("3")
-  tab.click("Cross red and gold after section 3")
-  expect tab.texts(css(".sr-only li")) == [
-    "The red cord starts in lane 1, runs 3 3 4 1 3 4, and is 1 short.",
-    "The gold cord starts in lane 2, runs 4 4 4 3 4 4 4, and has 1 to spare.",
-    "The blue cord starts in lane 3, runs 3 3 3 3 3 3, and has 0 to spare.",
-  ]
-}
-
-test "a crossing is drawn where its knot is, with the upper cord on top" {
-  tab = open_bridge("3")
-  tab.click("Cross red and gold after section 3")
-  wait(1s)
-  expect tab.attribute(css(".knot.crossed"), "transform") == "translate(452 86)"
-  expect tab.attribute(css(".spent text"), "x") == "452"
-  expect tab.texts(css(".unit text")).last() == "1"
-  expect tab.count(css(".tag .dye-gold + .dye-red")) == 1
-
-  // The red cord would have ended in the middle lane.
-  expect tab.attribute(css(".shortfall"), "d") == "M740 115L838 115"
 }

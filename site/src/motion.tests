@@ -1,7 +1,7 @@
 // None of these tests waits, so whatever they see has happened at once.
 import test_tabs { css }
 import ./helpers/opening { open_bridge }
-import ./helpers/reading { medals, message }
+import ./helpers/reading { frail_patch, medals, message }
 
 with test_tabs
 
@@ -9,9 +9,7 @@ test "only with reduced motion does a thin patch jump straight to its new place"
   is_reduced = each(true, false)
   tab = open_bridge("3", is_motion_reduced: is_reduced)
   tab.click("Cross red and gold after section 1")
-  label = css(".dye-red .frail text")
-  place = (tab.attribute(label, "x"), tab.attribute(label, "y"))
-  expect (place == (some("386"), some("115"))) == is_reduced
+  expect (frail_patch(tab) == (some("386"), some("115"))) == is_reduced
 }
 
 test "with reduced motion, the procession is at the flag or across as soon as it's sent" {

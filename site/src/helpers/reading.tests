@@ -15,6 +15,12 @@ pub fn units(tab: BrowserTab, dye: Str, role: Str) -> Text {
   tab.texts(css(".cord.dye-{dye}.{role} text")).join("")
 }
 
+// Where the red cord's one thin patch is drawn on bridge 3.
+pub fn frail_patch(tab: BrowserTab) -> (Text?, Text?) {
+  label = css(".dye-red .frail text")
+  (tab.attribute(label, "x"), tab.attribute(label, "y"))
+}
+
 // The bridges that are built, and apart from those, the ones built with the fewest crossings.
 pub fn medals(tab: BrowserTab) -> (List<Text>, List<Text>) {
   (tab.texts(css(".stop.built")), tab.texts(css(".stop.gold")))

@@ -133,3 +133,46 @@ test "a move that's worked out again after its first press may go to another kno
   expect message(tab) == "Hint: put blue over green after section 2." and lit_knots(tab) == 1
   expect tab.name_of(css(".knot:has(.beacon)")) == "Cross green and blue after section 2"
 }
+
+test "a hint lights its knot, and stays up until it has been followed" {
+  tab = open_bridge("3")
+  expect ask(tab, times: 3) == "Hint: put gold over red after section 3."
+  tab.click(css(".beacon"))
+  expect message(tab) == "Hint: put gold over red after section 3."
+  tab.click("Crossed red over gold after section 3, must change")
+  expect message(tab) == "Every section holds, and every cord reaches."
+  expect tab.count(css(".beacon")) == 0 and tab.is_disabled("Hint")
+}
+
+test "a hint goes if the first of its two presses already makes the cable pass" {
+  tab = open_bridge("1")
+  for joint in [0, 1, 1] { tab.click(css("#knot-{joint}-0")) }
+  expect ask(tab, times: 3) == "Hint: remove the crossing after section 1."
+  tab.click(css(".beacon"))
+  expect message(tab) == "Every section holds, and every cord reaches."
+  expect tab.count(css(".beacon")) == 0
+}
+
+test "a hint goes when the cable is changed elsewhere" {
+  tab = open_bridge("3")
+  _ = ask(tab, times: 3)
+  tab.click("Cross red and gold after section 5")
+  expect tab.count(css(".beacon")) == 0
+}
+
+test "a hint gives way to a refusal or a walk, and a refusal gives way to a hint" {
+  tab = open_bridge("4")
+  _ = ask(tab, times: 3)
+  tab.click("Cross red and gold after section 1")
+  expect message(tab).ends_with("Remove one first.") and tab.count(css(".beacon")) == 0
+  expect ask(tab, times: 3) == "Hint: remove the crossing after section 2."
+  send_and_skip(tab)
+  expect message(tab).starts_with("The llama stops") and tab.count(css(".beacon")) == 0
+}
+
+test "pressing where the hints point solves every bridge of the journey" {
+  set_time_limit(120s)
+  tab = open_bridge("{each(1..=12)}")
+  follow_hints(tab)
+  expect message(tab) == "Every section holds, and every cord reaches."
+}
