@@ -12,7 +12,7 @@ These have to change together:
 
   - The condition for tall, and is_arranged_tall in src/bench.stet, which turns the drawing.
     test/arrangements.sh checks that they're the same.
-  - Any width or height here, and `windows` in src/bench.tests, which tries the page at its limits.
+  - Any width or height here, and `windows` in src/helpers/windows.tests, which the tests try.
   - The height of the controls, and the size and number of the message's lines. A bar that grew
     with its words would move the knots.
 

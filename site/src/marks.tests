@@ -1,14 +1,37 @@
 // The marks that show which crossings can stay.
-import test_tabs { css }
+import test_tabs { BrowserTab, css, wait }
 import ./helpers/opening { open_bridge }
-import ./helpers/playing { ask, put, send_and_skip }
-import ./helpers/reading { honors, lit_knots, marks, message, tags, warning }
+import ./helpers/playing { ask, lay, put, send_and_skip }
+import ./helpers/reading { honors, lit_knots, marks, message, runs_down, tags, warning }
+import ./helpers/storing { store_record }
+import ./helpers/windows { windows }
 import ./levels
-import ./model { any_plan }
+import ./model { any_plan, over }
 import ./rope { Rope }
 import ./route
 
 with test_tabs
+
+// Checks that there's a mark on each crossing and each tag, big enough to see and off every number.
+fn expect_clear_marks(tab: BrowserTab, least_width: F64) {
+  var numbers = tab.bounding_boxes(css(".unit circle, .bench text, .tag span, .tally"))
+
+  // Where the cable runs down the page, the sum is meant to float over it and its marks.
+  if not runs_down(tab) { numbers.push(tab.bounding_box(css(".working"))) }
+  shown = tab.bounding_boxes(css(".mark"))
+  expect shown.size == 2 * tab.count(css(".tag"))
+  for mark in shown {
+    expect mark.width >= least_width and not numbers.any(number => number.overlaps(mark))
+  }
+}
+
+// Presses a mark toward its left side, where it lies over a button.
+fn press_through(tab: BrowserTab, mark: Str, button: Str) {
+  (top, bottom) = (tab.bounding_box(mark), tab.bounding_box(button))
+  tab.point_at(button, top.x + top.width / 4.0 - bottom.x, top.y + top.height * 0.6 - bottom.y)
+  tab.pointer_down()
+  tab.pointer_up()
+}
 
 test "bridge 8's marks stay through the move, and go with a change or a reload" {
   tab = open_bridge("8")
@@ -136,4 +159,53 @@ test "however the cords are crossed, no mark touches a number on them" {
       }
     }
   }
+}
+
+test "on a phone, bridge 8's marks hide no number, and go with a refusal" {
+  tab = open_bridge("8")
+  tab.resize(390, 800)
+  _ = ask(tab, times: 2)
+  wait(1s)
+  expect marks(tab) == ([1, 5], [3, 7])
+  expect_clear_marks(tab, 14.0)
+  tab.click(css("#knot-1-0"))
+  expect message(tab) == "This bridge allows 4 crossings. Remove one first."
+  expect marks(tab) == ([], [])
+}
+
+test "in any window, marks can be seen, hide no number and move no knot or tag" {
+  set_time_limit(120s)
+  tab = open_bridge("12")
+  tab.set_frame_rate(2)
+  store_record(tab, `{"tassels":{"12":"given_up"}}`)
+
+  // A number is nearest to a mark where one crossing follows another, with the other cord on top.
+  lay(tab, [
+    over(2, 1), over(2, 1), over(3, 2), none, none, none, none, none, over(3, 4), over(3, 4),
+  ])
+  for (width, height) in windows {
+    tab.resize(width, height)
+    wait(2s)
+    before = tab.bounding_boxes(css("#knot-0-0 rect, .tag"))
+    tab.press("h")
+    expect_clear_marks(tab, 11.0)
+    expect tab.bounding_boxes(css("#knot-0-0 rect, .tag")) == before
+    expect not tab.overflows_horizontally(css("html"))
+
+    // A refusal takes the hint down.
+    tab.press_in(css("#knot-5-0"), "enter")
+    expect tab.count(css(".mark")) == 0
+  }
+}
+
+test "a press on a mark reaches the knot or the tag that's under it" {
+  tab = open_bridge("4")
+  _ = ask(tab, times: 2)
+  press_through(tab, css("#mark-1 .mark"), css("#knot-1-0 rect"))
+  expect tab.is_visible("Crossed gold over red after section 2")
+
+  tab.click("Undo")
+  _ = ask(tab)
+  press_through(tab, css(".tag .must_change"), css(".tag", text: "2–3"))
+  expect tags(tab) == ["3–4", "5–6"]
 }

@@ -4,7 +4,7 @@ import ../model { over }
 import ../route { Plan }
 import ./reading { runs_down }
 
-// Common screens, and the narrowest window of each arrangement in arrangements.css.
+// Common screens, and the narrowest window of each arrangement that arrangements.css lists.
 pub const windows: List<(Int, Int)> = [
   (320, 568), (360, 740), (375, 667), (390, 800), (441, 800), (640, 360), (641, 360), (667, 375),
   (844, 390), (768, 1024), (901, 400), (1024, 768), (1061, 600), (641, 900), (1280, 720),
