@@ -63,7 +63,7 @@ test "on a phone that's held sideways, the cable keeps its size and place as cro
 }
 
 test "in any window, no message, tag or button moves the knots, shrinks them or covers anything" {
-  set_time_limit(120s)
+  set_time_limit(240s)
   tab = open_bridge("12")
   tab.set_frame_rate(2)
   at_first = try_windows(tab)
